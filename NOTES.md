@@ -1,0 +1,14 @@
+# Notes
+
+## Open questions
+- **What if a merge doesn't fit?** The spec says that a map is size-limited, and that combining uses the lowest threshold. The union of two full maps can't always have both. Here a merge starts from the lowest threshold, and lowers it further only if the keys under it exceed the capacity.
+- **Does subtracting take away keys or amounts?** Here it takes away keys, as with sets. For a difference of amounts, use `left_join` and subtract in each pair.
+
+## Rules that must always hold
+1. A kept key has never missed an update.
+2. The threshold never rises, even after removals.
+3. A key is only called absent if it really is. If the map can't know, it says that the key is outside the sample.
+4. A map never holds more keys than its capacity, and gives up a key only to make room, largest hash first.
+5. Maps with the same seed give a key the same hash, in every process and every release.
+6. Combining maps uses the lowest threshold, and its result is exact for every key that it covers.
+7. Maps with different seeds are never combined.

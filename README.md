@@ -1,0 +1,2 @@
+# samplemap
+A size-limited map that keeps the keys with the smallest hashes, so that separate maps keep the same keys and can still be joined and compared.
