@@ -2,3 +2,8 @@
 // same keys and can still be joined and compared.
 
 pub module
+
+import ./hashing
+
+pub trait SampleKey = hashing.SampleKey
+pub type Hasher = hashing.Hasher
