@@ -29,7 +29,7 @@ pub fn Hasher.add_bytes(self, bytes: [u8]) -> Hasher {
   Hasher { seed: @seed, state: siphash.siphash13(secret, @state, bytes) }
 }
 
-pub fn hash_of<K: SampleKey>(key: read K, seed: u64) -> Hash {
+pub fn hash_of<K: SampleKey>(key: K, seed: u64) -> Hash {
   // The hash is odd, so no threshold is ever 0, which estimates would have to divide by.
   Int(key.add_to(Hasher { seed, state: 0 }).state >> 11) | 1
 }

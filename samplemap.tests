@@ -1,0 +1,47 @@
+// The ids under count, in the order of their hashes with seed 7.
+fn ids_by_hash(count: Size) -> List<Int> {
+  List.filled_by(count, id => id).sorted_by(id => hash_of(id, 7))
+}
+
+test "a map with room is an ordinary map" {
+  var visits = SampleMap<Text, Int>.new(2, 7)
+  for name in ["ann", "bo", "ann"] {
+    visits.update(name, 0, (edit count) => { count += 1 })
+  }
+
+  expect visits.get("ann") is :kept(2) and visits.get("bo") is :kept(1)
+  expect visits.get("cy") is :absent
+  expect visits.put("ann", 9) and visits.get("ann") is :kept(9)
+  expect visits.threshold == 1 << 53
+}
+
+test "a full map evicts its largest hash, and never takes that key back" {
+  [low, unseen, middle, high] = ids_by_hash(4) else panic("there are four")
+  var map = SampleMap<Int, Text>.new(2, 7)
+  expect map.put(high, "high") and map.put(middle, "middle") and map.put(low, "low")
+  expect map.threshold == hash_of(high, 7)
+  expect map.get(low) is :kept("low") and map.get(unseen) is :absent and map.get(high) is :outside
+  expect not map.put(high, "again")
+  expect not map.update(high, "", (edit _) => panic("an outside key isn't updated"))
+}
+
+test "a new key with the largest hash is the one that's turned away" {
+  [low, high] = ids_by_hash(2) else panic("there are two")
+  var map = SampleMap<Int, Int>.new(1, 7)
+  map.put(low, 1)
+  expect not map.update(high, 0, (edit _) => panic("an evicted key isn't updated"))
+  expect map.entries.keys() == [low] and map.get(high) is :outside
+}
+
+test "the same keys are kept whatever order they arrive in" {
+  var forward = SampleMap<Int, Int>.new(100, 7), backward = SampleMap<Int, Int>.new(100, 7)
+  for id in 0..5000 { forward.put(id, id) }
+  for id in reverse 0..5000 { backward.put(id, id) }
+  expect forward.entries == backward.entries and forward.threshold == backward.threshold
+  expect Set.of(forward.entries.keys()) == Set.of(ids_by_hash(5000)[..100])
+}
+
+test "a huge capacity takes no memory until it's used" {
+  var map = SampleMap<Int, Int>.new(Int.max_value(), 7)
+  expect map.put(1, 1)
+}

@@ -1,0 +1,76 @@
+// Compares the package with a model that remembers the whole population. The model shares only the
+// hash with the package, and hashing.tests checks that.
+import ../hashing { hash_of }
+import ../samplemap { Hasher, SampleKey, SampleMap }
+
+// There are few keys, so that steps often name the same one. Twins have the same hash, so that ties
+// are common too.
+type Number = u8 where it < 12
+data Id { number: Number, is_twin: Bool }
+
+Id is SampleKey {
+  fn add_to(self, hasher: Hasher) -> Hasher { hasher.add(Int(@number)) }
+}
+
+fn all_ids() -> List<Id> {
+  List.filled_by(24, i => Id { number: u8(i / 2), is_twin: i % 2 == 1 })
+}
+
+type Room = Int where 1 <= it <= 6
+
+// A value lists its key's updates, so one that's missed or repeated shows.
+type History = List<u8>
+type Step = put(Id, u8) | append(Id, u8)
+
+data Model {
+  capacity: Int,
+  seed: u64,
+  threshold: Int = 1 << 53,
+  population: Map<Id, History> = Map(),
+}
+
+// The threshold is the lowest that the first hash beyond the capacity has ever been.
+fn Model.settle(edit self) {
+  hashes = @population.map((id, _) => hash_of(id, @seed)).sorted()
+  if hashes.get(@capacity) is some(hash) { @threshold = min(@threshold, hash) }
+}
+
+fn Model.covers(self, id: Id) -> Bool { hash_of(id, @seed) < @threshold }
+
+fn expect_same(map: SampleMap<Id, History>, model: Model) {
+  expect map.threshold == model.threshold
+    and map.capacity == model.capacity
+    and map.seed == model.seed
+  expect map.entries == model.population.filter((id, _) => model.covers(id))
+  expect map.entries.size <= model.capacity
+  for id in all_ids() {
+    match map.get(id) {
+      :kept(history) => expect model.population.get(id) == history
+      :absent => expect model.covers(id) and not model.population.has(id)
+      :outside => expect not model.covers(id)
+    }
+  }
+}
+
+fn take_step(edit map: SampleMap<Id, History>, edit model: Model, step: Step) {
+  match step {
+    :put(id, event) => {
+      model.population[id] = [event]
+      model.settle()
+      expect map.put(id, [event]) == model.covers(id)
+    }
+    :append(id, event) => {
+      model.population.get_or_insert(id, []).push(event)
+      model.settle()
+      expect map.update(id, [], (edit history) => history.push(event)) == model.covers(id)
+    }
+  }
+}
+
+test "a map agrees with its whole population" (capacity: Room, seed: u64, steps: List<Step>) {
+  var map = SampleMap<Id, History>.new(capacity, seed), model = Model { capacity, seed }
+  for step in steps {
+    take_step(edit map, edit model, step)
+    expect_same(map, model)
+  }
+}
