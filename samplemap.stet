@@ -28,7 +28,8 @@ pub type SampleMap<K: Key + Copy + Owned + SampleKey, V: Owned> {
   // The kept keys and their values, in no particular order.
   pub readonly entries: Map<K, V>,
 
-  // The kept keys, with the next to be evicted on top.
+  // Has every kept key, with the largest hash on top. A removed key stays here until it reaches the
+  // top or the queue is rebuilt.
   queue: Heap<Queued<K>>,
 }
 
@@ -75,12 +76,36 @@ pub fn SampleMap.update(edit self, key: K, take start: V, change: fn(edit V)) ->
   true
 }
 
+// Removes a key, and returns what the map knew of it. The threshold stays where it is, since the
+// keys above it have missed updates. So only a covered key can take the room.
+pub fn SampleMap.remove(edit self, key: K) -> ignorable Lookup<V> {
+  if not @covers(key) { return :outside }
+  value = @entries.swap_remove(key) else return :absent
+  @tidy_queue()
+  :kept(value)
+}
+
+// Removes the keys for which `keep` returns false, and leaves the threshold where it is.
+pub fn SampleMap.retain(edit self, keep: fn(K, V) -> Bool) {
+  @entries.retain(keep)
+  @tidy_queue()
+}
+
 // Adds a covered key that's absent. Returns false if that key is the one evicted to make room.
 fn SampleMap.admit(edit self, key: K, hash: Hash, take value: V) -> Bool {
   @entries[key] = value
   @queue.push(Queued { hash, key }, leaves_before)
   evict(edit @entries, edit @queue, edit @threshold, @capacity)
   hash < @threshold
+}
+
+// Rebuilds the queue once it's mostly removed keys, which keeps it within twice the capacity.
+fn SampleMap.tidy_queue(edit self) {
+  if @queue.size > 2 * @entries.size { @queue = queue_of(@entries, @seed) }
+}
+
+fn queue_of<K: Key + Copy + SampleKey, V>(entries: Map<K, V>, seed: u64) -> Heap<Queued<K>> {
+  Heap.of(entries.map((key, _) => Queued { hash: hash_of(key, seed), key }), leaves_before)
 }
 
 // Evicts keys until the rest fit, and lowers the threshold so that they can never come back.
@@ -92,8 +117,7 @@ fn evict<K: Key + Owned, V>(
 ) {
   // Keys with the same hash have to leave together, since no threshold can separate them.
   while queue.peek() is some(top) and (entries.size > capacity or top.hash >= threshold) {
-    _ = entries.swap_remove(top.key)
-    threshold = top.hash
+    if entries.swap_remove(top.key) is not none { threshold = top.hash }
     _ = queue.pop(leaves_before)
   }
 }

@@ -45,3 +45,35 @@ test "a huge capacity takes no memory until it's used" {
   var map = SampleMap<Int, Int>.new(Int.max_value(), 7)
   expect map.put(1, 1)
 }
+
+test "removals don't let an evicted key back in" {
+  [low, middle, high] = ids_by_hash(3) else panic("there are three")
+  var map = SampleMap<Int, Int>.new(2, 7)
+  for id in [low, middle, high] { map.put(id, 1) }
+  expect map.remove(low) is :kept(1) and map.remove(low) is :absent and map.remove(high) is :outside
+  map.retain((_, _) => false)
+  expect map.entries.is_empty() and map.threshold == hash_of(high, 7)
+  expect not map.put(high, 2) and map.put(low, 2)
+}
+
+test "a removed key doesn't set the threshold" {
+  [a, b, c, d, removed] = ids_by_hash(5) else panic("there are five")
+  var map = SampleMap<Int, Int>.new(3, 7)
+  for id in [removed, c, d] { map.put(id, 1) }
+  map.remove(removed)
+  map.put(a, 1)
+  expect map.get(removed) is :absent
+  map.put(b, 1)
+  expect map.threshold == hash_of(d, 7) and Set.of(map.entries.keys()) == Set.of([a, b, c])
+}
+
+test "a steady turnover of keys needs no more memory" {
+  var map = SampleMap<Int, Int>.new(10, 7)
+  for id in 0..5000 {
+    map.put(id, 1)
+    map.remove(id - 9)
+    expect map.queue.size <= 20
+  }
+
+  expect map.threshold == 1 << 53
+}

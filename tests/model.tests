@@ -1,5 +1,6 @@
 // Compares the package with a model that remembers the whole population. The model shares only the
 // hash with the package, and hashing.tests checks that.
+import random
 import ../hashing { hash_of }
 import ../samplemap { Hasher, SampleKey, SampleMap }
 
@@ -20,7 +21,7 @@ type Room = Int where 1 <= it <= 6
 
 // A value lists its key's updates, so one that's missed or repeated shows.
 type History = List<u8>
-type Step = put(Id, u8) | append(Id, u8)
+type Step = put(Id, u8) | append(Id, u8) | remove(Id) | drop_histories_of_size(Room)
 
 data Model {
   capacity: Int,
@@ -64,6 +65,18 @@ fn take_step(edit map: SampleMap<Id, History>, edit model: Model, step: Step) {
       model.settle()
       expect map.update(id, [], (edit history) => history.push(event)) == model.covers(id)
     }
+    :remove(id) => {
+      history = model.population.swap_remove(id)
+      match map.remove(id) {
+        :kept(removed) => expect model.covers(id) and history == removed
+        :absent => expect model.covers(id) and history is none
+        :outside => expect not model.covers(id)
+      }
+    }
+    :drop_histories_of_size(size) => {
+      model.population.retain((_, history) => history.size != size)
+      map.retain((_, history) => history.size != size)
+    }
   }
 }
 
@@ -71,6 +84,21 @@ test "a map agrees with its whole population" (capacity: Room, seed: u64, steps:
   var map = SampleMap<Id, History>.new(capacity, seed), model = Model { capacity, seed }
   for step in steps {
     take_step(edit map, edit model, step)
+    expect_same(map, model)
+  }
+}
+
+// Generated lists are short, and seldom get as far as a queue that's full of removed keys.
+test "a map agrees with its population through a long turnover" (capacity: Room, seed: u64) {
+  var map = SampleMap<Id, History>.new(capacity, seed), model = Model { capacity, seed }
+  var rng = random.new(seed)
+  ids = all_ids()
+  for round in 0..200 {
+    id = ids[rng.below(ids.size)]
+
+    // The population grows slowly, so that evictions come between removals.
+    is_removal = rng.below(200) >= round
+    take_step(edit map, edit model, if is_removal { :remove(id) } else { :append(id, u8(round)) })
     expect_same(map, model)
   }
 }
