@@ -6,6 +6,8 @@
 
 pub module
 
+part combining
+
 import ./hashing { Hash, hash_limit, hash_of }
 
 pub trait SampleKey = hashing.SampleKey

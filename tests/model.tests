@@ -102,3 +102,68 @@ test "a map agrees with its population through a long turnover" (capacity: Room,
     expect_same(map, model)
   }
 }
+
+// A map, and the model that has taken the same steps.
+data Side { map: SampleMap<Id, History>, model: Model }
+
+fn side_after(steps: [Step], capacity: Room, seed: u64) -> Side {
+  var map = SampleMap<Id, History>.new(capacity, seed), model = Model { capacity, seed }
+  for step in steps { take_step(edit map, edit model, step) }
+  Side { map, model }
+}
+
+data Script { capacity: Room, steps: List<Step> }
+
+test "a merge agrees with the union of the populations, and goes on working" (
+  seed: u64,
+  first: Script,
+  second: Script,
+  later: List<Step>,
+) {
+  a = side_after(first.steps, first.capacity, seed)
+  b = side_after(second.steps, second.capacity, seed)
+  var model = Model { ..a.model, threshold: min(a.model.threshold, b.model.threshold) }
+  for id, history in b.model.population { model.population.get_or_insert(id, []).extend(history) }
+  model.settle()
+
+  var map = a.map.merge(b.map, (ours, theirs) => ours + theirs)
+  expect_same(map, model)
+  for step in later {
+    take_step(edit map, edit model, step)
+    expect_same(map, model)
+  }
+}
+
+test "joins and differences agree with those of the populations" (
+  seed: u64,
+  first: Script,
+  second: Script,
+) {
+  a = side_after(first.steps, first.capacity, seed)
+  b = side_after(second.steps, second.capacity, seed)
+  joined = a.map.join(b.map)
+  left_joined = a.map.left_join(b.map)
+  difference = a.map.subtract(b.map)
+
+  threshold = min(a.model.threshold, b.model.threshold)
+  expect joined.threshold == threshold and left_joined.threshold == threshold
+  expect joined.capacity == first.capacity and left_joined.capacity == first.capacity
+  population = a.model.population.filter((id, _) => not b.model.population.has(id))
+  expect_same(difference, Model { ..a.model, threshold, population })
+
+  for id in all_ids() {
+    if not a.model.covers(id) or not b.model.covers(id) {
+      expect joined.get(id) is :outside and left_joined.get(id) is :outside
+    } else if a.model.population.get(id) is some(ours) {
+      theirs = b.model.population.get(id)
+      expect left_joined.get(id) is :kept(pair) and pair.0 == ours and pair.1 == theirs
+      match joined.get(id) {
+        :kept(both) => expect both.0 == ours and both.1 == theirs
+        :absent => expect theirs is none
+        :outside => panic("both maps cover it")
+      }
+    } else {
+      expect joined.get(id) is :absent and left_joined.get(id) is :absent
+    }
+  }
+}
