@@ -6,7 +6,7 @@
 
 pub module
 
-part combining
+part combining, estimates
 
 import ./hashing { Hash, hash_limit, hash_of }
 

@@ -1,0 +1,86 @@
+// Estimates for the whole population. Each kept key stands for 1 / rate keys (the Horvitz-Thompson
+// estimator). That's unbiased although the threshold adapts, even with removals, because the
+// threshold is never the hash of a key that's kept.
+
+part of samplemap
+
+// A number of keys. The true number is from `low` to `high` for about 95% of seeds. All three are
+// exact if the rate is 1.
+pub data Count { value: F64, low: F64, high: F64 }
+
+// A sum over keys. Its standard error is 0 if the rate is 1. Otherwise it's none if the kept
+// amounts are all 0, since they then say nothing about how large the others may be.
+pub data Total { value: F64, standard_error: F64? }
+
+// How two populations' keys overlap. `similarity` is the share of all their keys that both have
+// (the Jaccard index), or none if neither map has a key that both cover.
+pub data Overlap { only_first: Count, both: Count, only_second: Count, similarity: F64? }
+
+// 95% of a normal distribution is within this many standard deviations of its mean.
+const deviations = 1.96
+
+// The share of all keys that the map covers. It's 1 until the first eviction, and never 0.
+pub fn SampleMap.rate(self) -> F64 { rate_under(@threshold) }
+
+// Estimates how many keys the population has.
+pub fn SampleMap.estimate_size(self) -> Count { scaled_count(@entries.size, @rate()) }
+
+// Estimates how many of the population's keys pass a test.
+pub fn SampleMap.estimate_count(self, matches: fn(K, V) -> Bool) -> Count {
+  scaled_count(@entries.count(matches), @rate())
+}
+
+// Estimates the sum of an amount over the population. If a few keys hold most of the sum, a sample
+// usually misses them, and then both the value and its standard error are too low.
+pub fn SampleMap.estimate_sum<K, V, N: Number>(self, amount_of: fn(K, V) -> N) -> Total {
+  var sum = 0.0, sum_of_squares = 0.0
+  for key, value in @entries {
+    amount = F64(amount_of(key, value))
+    sum += amount
+    sum_of_squares += amount * amount
+  }
+
+  if @threshold == hash_limit { return Total { value: sum, standard_error: 0.0 } }
+
+  rate = @rate()
+  error = (sum_of_squares * (1.0 - rate)).sqrt() / rate
+  Total { value: sum / rate, standard_error: if sum_of_squares == 0.0 { none } else { error } }
+}
+
+// Estimates how this population's keys overlap with another's, from the keys that both maps cover.
+pub fn SampleMap.compare<K, V, W: Owned>(self, other: SampleMap<K, W>) -> Overlap
+    fails SeedMismatch {
+  threshold = @shared_threshold(other)
+  first = @entries.count((key, _) => hash_of(key, @seed) < threshold)
+  second = other.entries.count((key, _) => hash_of(key, @seed) < threshold)
+
+  // A key that both maps keep is under both thresholds.
+  both = @entries.count((key, _) => other.entries.has(key))
+  either = first + second - both
+  rate = rate_under(threshold)
+  Overlap {
+    only_first: scaled_count(first - both, rate),
+    both: scaled_count(both, rate),
+    only_second: scaled_count(second - both, rate),
+    similarity: if either == 0 { none } else { F64(both) / F64(either) },
+  }
+}
+
+fn rate_under(threshold: Threshold) -> F64 { F64(threshold) / F64(hash_limit) }
+
+// The range is a score interval: the sizes of population for which `kept` is within `deviations`
+// of what's expected. Unlike the value plus or minus an error, it doesn't shrink to nothing when
+// no key was kept.
+fn scaled_count(kept: Size, rate: F64) -> Count {
+  seen = F64(kept)
+  slack = deviations * deviations * (1.0 - rate)
+  middle = seen + slack / 2.0
+  spread = (slack * (seen + slack / 4.0)).sqrt()
+
+  // The population has at least the keys that were kept.
+  Count {
+    value: seen / rate,
+    low: max(seen, (middle - spread) / rate),
+    high: (middle + spread) / rate,
+  }
+}

@@ -1,0 +1,90 @@
+import ../samplemap { Count, SampleMap, SeedMismatch, Total }
+
+// Each id from `start` up to `end` has spent its last digit.
+fn spending(start: Int, end: Int, capacity: Int, seed: u64) -> SampleMap<Int, Int> {
+  var map = SampleMap<Int, Int>.new(capacity, seed)
+  for id in start..end { map.put(id, id % 10) }
+  map
+}
+
+fn exactly(count: F64) -> Count { Count { value: count, low: count, high: count } }
+
+fn Count.includes(self, truth: F64) -> Bool { @low <= truth <= @high }
+
+test "estimates are exact until a key is evicted" {
+  map = spending(0, 20, 20, 7)
+  expect map.rate() == 1.0 and map.estimate_size() == exactly(20.0)
+  expect map.estimate_count((_, spent) => spent > 6) == exactly(6.0)
+  expect map.estimate_count((_, _) => false) == exactly(0.0)
+  expect map.estimate_sum((_, spent) => spent) == Total { value: 90.0, standard_error: 0.0 }
+
+  overlap = map.compare(spending(15, 25, 20, 7))
+  expect overlap.only_first == exactly(15.0) and overlap.only_second == exactly(5.0)
+  expect overlap.both == exactly(5.0) and overlap.similarity == 0.2
+}
+
+test "finding nothing in a sample isn't taken for certainty" {
+  map = spending(0, 1000, 10, 7)
+  count = map.estimate_count((_, _) => false)
+  expect count.value == 0.0 and count.low == 0.0 and count.high > 3.0 / map.rate()
+  expect map.estimate_sum((_, _) => 0) == Total { value: 0.0, standard_error: none }
+}
+
+test "empty maps have no similarity, and different seeds can't be compared" {
+  empty = spending(0, 0, 5, 7)
+  expect empty.compare(empty).similarity is none
+  expect empty.compare(spending(0, 0, 5, 8)) fails SeedMismatch {}
+}
+
+test "a count's range is in order, and allows for the kept keys" (size: u8, room: u8, seed: u64) {
+  map = spending(0, size, Int(room) + 1, seed)
+  count = map.estimate_size()
+  expect F64(map.entries.size) <= count.low <= count.value <= count.high
+}
+
+test "a comparison counts the keys of the join and the differences" (
+  start: u8,
+  room: u8,
+  seed: u64,
+) {
+  a = spending(0, 200, Int(room) + 1, seed)
+  b = spending(start, 300, 40, seed)
+  overlap = a.compare(b)
+  expect overlap.both == a.join(b).estimate_size()
+  expect overlap.only_first == a.subtract(b).estimate_size()
+  expect overlap.only_second == b.subtract(a).estimate_size()
+}
+
+// A small capacity makes a bias large: being off by one key would be 12%. The mean of these runs
+// has a standard deviation of under 1%.
+test "estimates are unbiased, even after removals" {
+  runs = 4000
+  var sizes = 0.0, sums = 0.0
+  for seed in 0..runs {
+    var map = spending(0, 60, 8, u64(seed))
+    for id in 0..40 { map.remove(id) }
+    for id in 60..90 { map.put(id, id % 10) }
+    sizes += map.estimate_size().value
+    sums += map.estimate_sum((_, spent) => spent).value
+  }
+
+  expect 0.97 < sizes / F64(runs) / 50.0 < 1.03
+  expect 0.97 < sums / F64(runs) / 225.0 < 1.03
+}
+
+// Each tally should be near 950, with a standard deviation of 7. The upper limit catches a range
+// that's too wide.
+test "ranges include the truth for about 95% of seeds" {
+  capacity = each(60, 200)
+  var sizes = 0, counts = 0, sums = 0
+  for seed in 0..1000 {
+    map = spending(0, 400, capacity, u64(seed))
+    sizes += Int(map.estimate_size().includes(400.0))
+    counts += Int(map.estimate_count((_, spent) => spent < 3).includes(120.0))
+    total = map.estimate_sum((_, spent) => spent)
+    error = total.standard_error else panic("some amounts aren't 0")
+    sums += Int((total.value - 1800.0).abs() <= 1.96 * error)
+  }
+
+  expect 925 <= sizes <= 975 and 925 <= counts <= 975 and 925 <= sums <= 975
+}
