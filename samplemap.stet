@@ -6,7 +6,7 @@
 
 pub module
 
-part combining, estimates
+part combining, estimates, sending
 
 import ./hashing { Hash, hash_limit, hash_of }
 
