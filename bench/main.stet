@@ -1,0 +1,40 @@
+// Times a stream of events, and then the calls that visit every kept key.
+import bytes
+import samplemap { SampleMap, SeedMismatch }
+
+const events = 20_000_000
+const customers = 10_000_000
+
+fn timed<R>(name: Str, work: fn() -> R fails SeedMismatch) -> R {
+  start = Clock.monotonic()
+  result = work()
+  Console.print("  {name}: {Clock.monotonic() - start}")
+  result
+}
+
+fn counted(first_customer: Int, capacity: Int) -> SampleMap<Int, Int> {
+  var map = SampleMap<Int, Int>.new(capacity, 7)
+  for event in 0..events {
+    map.update(first_customer + event % customers, 0, (edit count) => { count += 1 })
+  }
+
+  map
+}
+
+fn main() {
+  for capacity in [1000, 100_000, 1_000_000] {
+    Console.print("capacity {capacity}")
+    a = timed("{events} updates", () => counted(0, capacity))
+    b = counted(customers / 2, capacity)
+    merged = timed("merge", () => a.merge(b, (x, y) => x + y))
+    joined = timed("join", () => a.join(b))
+    copied = timed("write and read", () => bytes.try_decode<SampleMap<Int, Int>>(bytes.encode(a)))
+    var emptied = copied else panic("it was just written")
+    timed("remove every key", () => {
+      for key, _ in a.entries { emptied.remove(key) }
+    })
+
+    Console.print("  union {merged.estimate_size().value.to_fixed(0)}, really 15000000")
+    Console.print("  join {joined.estimate_size().value.to_fixed(0)}, really 5000000")
+  }
+}
