@@ -93,8 +93,10 @@ fn fitted<K: Key + Copy + Owned + SampleKey, V: Owned>(
   seed: u64,
   threshold: Threshold,
 ) -> SampleMap<K, V> {
+  proved require all_under(entries, seed, threshold)
+
   queue = queue_of(entries, seed)
   var map = SampleMap { capacity, seed, threshold, entries, queue }
-  evict(edit map.entries, edit map.queue, edit map.threshold, capacity)
+  evict(edit map.entries, edit map.queue, edit map.threshold, capacity, proof_only(seed))
   map
 }
