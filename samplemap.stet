@@ -6,7 +6,7 @@
 
 pub module
 
-part combining, estimates, sending
+part combining, estimates, sending, proofs/union
 
 import ./hashing { Hash, hash_limit, hash_of }
 

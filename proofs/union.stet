@@ -1,0 +1,31 @@
+// The counting argument behind merge's claim that it evicts no more keys than it has to.
+
+part of samplemap
+
+proof fn union_has_no_fewer<K: Key + Copy + SampleKey, V>(
+  merged: Map<K, V>,
+  first: Map<K, V>,
+  second: Map<K, V>,
+  seed: u64,
+  limit: Int,
+) {
+  require every key, _ in merged { first.has(key) or second.has(key) }
+  claim count_up_to(merged, seed, limit) <= count_of_union(first, second, seed, limit)
+
+  counted = merged.keys().filter(key => hash_of(key, seed) <= limit)
+  ours = first.keys().filter(key => hash_of(key, seed) <= limit)
+  theirs = second.keys().filter(key => hash_of(key, seed) <= limit and not first.has(key))
+  prove counted.size == count_up_to(merged, seed, limit)
+  prove ours.size + theirs.size == count_of_union(first, second, seed, limit)
+  prove every key in counted { merged.has(key) and hash_of(key, seed) <= limit }
+  prove every key, _ in first {
+    if hash_of(key, seed) <= limit { ours.has(key) }
+  }
+
+  prove every key, _ in second {
+    if hash_of(key, seed) <= limit and not first.has(key) { theirs.has(key) }
+  }
+
+  prove every key in counted { ours.has(key) or theirs.has(key) }
+  pigeonhole(counted, key => key, ours + theirs)
+}
