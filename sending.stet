@@ -31,6 +31,17 @@ pub SampleMap<K, V: Owned + Copy> is StandIn {
 fn restored<K: Key + Copy + Owned + SampleKey, V: Owned>(
   take snapshot: Snapshot<K, V>,
 ) -> SampleMap<K, V>? {
+  spec saved = old snapshot
+  claim (result is not none)
+    == (saved.entries.size <= saved.capacity
+      and all_under(saved.entries, saved.seed, saved.threshold))
+  claim if result is some(map) {
+    map.capacity == saved.capacity
+      and map.seed == saved.seed
+      and map.threshold == saved.threshold
+      and every key: K { identical(map.entries.get(key), saved.entries.get(key)) }
+  }
+
   Snapshot { capacity, seed, threshold, entries } = take snapshot
   if entries.size > capacity or entries.any((key, _) => hash_of(key, seed) >= threshold) {
     return none
