@@ -51,19 +51,27 @@ pub fn SampleMap.estimate_sum<K, V, N: Number>(self, amount_of: fn(K, V) -> N) -
 pub fn SampleMap.compare<K, V, W: Owned>(self, other: SampleMap<K, W>) -> Overlap
     fails SeedMismatch {
   threshold = @shared_threshold(other)
-  first = @entries.count((key, _) => hash_of(key, @seed) < threshold)
-  second = other.entries.count((key, _) => hash_of(key, @seed) < threshold)
+  only_first = @count_missing_from(other, threshold)
+  only_second = other.count_missing_from(self, threshold)
 
   // A key that both maps keep is under both thresholds.
   both = @entries.count((key, _) => other.entries.has(key))
-  either = first + second - both
+  either = only_first + both + only_second
   rate = rate_under(threshold)
   Overlap {
-    only_first: scaled_count(first - both, rate),
+    only_first: scaled_count(only_first, rate),
     both: scaled_count(both, rate),
-    only_second: scaled_count(second - both, rate),
+    only_second: scaled_count(only_second, rate),
     similarity: if either == 0 { none } else { F64(both) / F64(either) },
   }
+}
+
+fn SampleMap.count_missing_from<K, V, W: Owned>(
+  self,
+  other: SampleMap<K, W>,
+  threshold: Threshold,
+) -> Size {
+  @entries.count((key, _) => hash_of(key, @seed) < threshold and not other.entries.has(key))
 }
 
 fn rate_under(threshold: Threshold) -> F64 { F64(threshold) / F64(hash_limit) }

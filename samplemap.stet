@@ -6,6 +6,8 @@
 
 pub module
 
+must only panic explicitly
+
 part combining, estimates, sending, proofs/union
 
 import ./hashing { Hash, hash_limit, hash_of }
@@ -97,7 +99,8 @@ pub fn SampleMap.update(edit self, key: K, take start: V, change: fn(edit V)) ->
   if hash >= @threshold { return false }
 
   if not @entries.has(key) and not @admit(key, hash, start) { return false }
-  change(edit @entries[key])
+  edit value = @entries.get(key) else panic("the key was already kept, or was just admitted")
+  change(edit value)
   true
 }
 
