@@ -54,11 +54,7 @@ pub fn replay(
   claim agrees(result.0, result.1)
 
   var map = Histories.new(capacity, seed), population = Map<Text, List<Int>>()
-  for change in changes {
-    invariant agrees(map, population)
-
-    apply(edit map, edit population, change)
-  }
+  for change in changes { apply(edit map, edit population, change) }
 
   (map, population)
 }

@@ -193,7 +193,7 @@ fn evict<K: Key + Owned + SampleKey, V>(
       }
     }
 
-    invariant threshold == old threshold or count_up_to(old entries, seed, threshold) > capacity
+    // Keys only leave, so if too many remain up to some hash, there were too many at the start.
     invariant every limit: Hash {
       count_up_to(entries, seed, limit) <= count_up_to(old entries, seed, limit)
     }

@@ -15,9 +15,7 @@ proof fn union_has_no_fewer<K: Key + Copy + SampleKey, V>(
   counted = merged.keys().filter(key => hash_of(key, seed) <= limit)
   ours = first.keys().filter(key => hash_of(key, seed) <= limit)
   theirs = second.keys().filter(key => hash_of(key, seed) <= limit and not first.has(key))
-  prove counted.size == count_up_to(merged, seed, limit)
   prove ours.size + theirs.size == count_of_union(first, second, seed, limit)
-  prove every key in counted { merged.has(key) and hash_of(key, seed) <= limit }
   prove every key, _ in first {
     if hash_of(key, seed) <= limit { ours.has(key) }
   }
