@@ -12,3 +12,9 @@
 5. Maps with the same seed give a key the same hash, in every process and every release.
 6. Combining maps uses the lowest threshold, and its result is exact for every key that it covers.
 7. Maps with different seeds are never combined.
+
+## Other rules
+- Keys with the same hash are evicted together, so a map can have fewer keys than its capacity just after an eviction.
+- A key that's removed and then updated starts a new history.
+- A merge treats its maps as separate streams of events. Merging the same map in twice counts it twice, and a key that's removed from one map still comes from the other.
+- `estimate_sum` adds in floating point, so even at a rate of 1 it may round, as it does above 2^53.

@@ -1,2 +1,83 @@
 # samplemap
-A size-limited map that keeps the keys with the smallest hashes, so that separate maps keep the same keys and can still be joined and compared.
+A size-limited map that keeps the keys with the smallest hashes. Services that use the same seed keep the same customers without talking to each other, so their maps can be merged, joined and compared afterward. You get exact records for the kept keys, and estimates for everyone.
+
+A key is admitted only if its hash is under a threshold, which drops as the map fills and never rises. So a key that's kept now has been kept since its first update.
+
+Add the package with `stet add PATH/TO/samplemap acme/samplemap`, and then:
+
+```stet
+import acme/samplemap { SampleMap }
+
+fn main() {
+  seed: u64 = 2027  // Every service uses the same one.
+  var spent = SampleMap<Int, Int>.new(1000, seed), tickets = SampleMap<Int, Int>.new(500, seed)
+  for customer in 0..100_000 {
+    spent.update(customer, 0, (edit dollars) => { dollars += 20 })
+    if customer % 4 == 0 { tickets.update(customer, 0, (edit count) => { count += 1 }) }
+  }
+
+  match tickets.get(42) {
+    :kept(count) => Console.print("exactly {count} tickets")
+    :absent => Console.print("certainly no tickets")
+    :outside => Console.print("not in the sample")
+  }
+
+  both = spent.join(tickets)  // This fails if the seeds differ.
+  customers = both.estimate_size()
+  total = both.estimate_sum((_, pair) => pair.0)
+  Console.print("about {customers.value.round()} customers spent about ${total.value.round()}")
+}
+```
+
+demo/main.stet is a longer program, and bench/main.stet times the package.
+
+## Calls
+The *population* is what an ordinary Map would hold after the same calls. A map *covers* the keys whose hashes are under its threshold.
+
+| Call | What it does |
+|-|-|
+| `new(capacity, seed)` | Makes an empty map, which covers every key until it overflows. |
+| `update(key, start, change)`, `put(key, value)` | Changes or sets a value. Returns false if the key is outside the sample. |
+| `get(key)`, `remove(key)` | Returns `:kept(value)`, `:absent` or `:outside`. |
+| `retain(keep)` | Removes the keys that fail a test. |
+| `covers(key)`, `rate()` | Whether a key is covered, and the share of all keys that are. |
+| `entries`, `capacity`, `seed`, `threshold` | Fields that you can read. `entries` is a Map of the kept keys. |
+| `a.merge(b, combine)` | The keys of either map. `combine` gets the two values of a key that's in both. |
+| `a.join(b)`, `a.left_join(b)` | The keys of both maps, or of `a`, each with a pair of values. |
+| `a.subtract(b)` | The keys of `a` that `b`'s population lacks. |
+| `estimate_size()`, `estimate_count(matches)` | A count for the population, with a 95% range from `low` to `high`. |
+| `estimate_sum(amount_of)` | A sum over the population, with its standard error. |
+| `a.compare(b)` | Counts of the keys in each population alone and in both, and their Jaccard similarity. |
+
+- **Combining** makes a new map with `a`'s capacity and the lower threshold. A merge that doesn't fit lowers it further. To lose nothing, merge into an empty map that has room. Each call on two maps fails with `SeedMismatch` if their seeds differ.
+- **Sending.** `json.encode` and `bytes.encode` write a map, and their decoders read it, if they can write its keys and values. What's written includes the seed.
+- **Estimates** from n kept keys are typically off by one part in √n. If a few keys hold most of a sum, the sample usually misses them, and then the sum and its standard error are both too low.
+- **Cost.** A key outside the sample costs one hash, about 8 ns for an Int. A Str that you pass for a Text key is copied first. Admitting or removing one takes O(log capacity) time, amortized. Memory follows the most keys that the map has held.
+
+## Keys and seeds
+Text, Int, u32, u64, `uuid.Uuid` and pairs of keys work as they are. For a type of your own, add each field that `==` compares:
+
+```stet
+import acme/samplemap { Hasher, SampleKey }
+
+data Account { region: Text, number: Int }
+
+Account is SampleKey {
+  fn add_to(self, hasher: Hasher) -> Hasher { hasher.add(@region).add(@number) }
+}
+```
+
+Someone who knows the seed and chooses keys can stay out of the sample, or crowd others out of it. If that matters, use a random seed and keep it private.
+
+A key's hash won't change between releases. Start with a state of 0. For each part of the key, the next state is the SipHash-1-3 of the state's 8 bytes and then the part's bytes, keyed by the seed's 8 bytes and 8 zeros. Integers are 8 bytes, little-endian, text is UTF-8, and a UUID is its 16 bytes. The hash is `(state >> 11) | 1`, and the threshold starts at 2^53.
+
+## What's proved
+- After any series of `update`, `put`, `remove` and `retain`, a kept key has its whole history, a key that's called absent really is, and only a key that isn't covered is called outside (proved.stet).
+- The threshold never rises, and removals leave it where it is.
+- A map never has more keys than its capacity. Its threshold drops only when a new key arrives at a full map, and then only the keys with the largest hash leave.
+- `merge`, `join`, `left_join` and `subtract` fail exactly when the seeds differ. Their results have the right value, or none, for each key that they cover. They use the lower threshold, and a merge goes below it only as far as it has to.
+- Once its fields are decoded, a map is accepted exactly when its keys fit its capacity and are under its threshold. That can't detect an entry that was dropped or altered on the way.
+
+The first is proved for Text keys with lists of events, and the rest for the types and closures that proved.stet, the demo and the benchmark use.
+
+These are only tested: the hash's values and its even spread, all the estimates (for bias and for their ranges, over thousands of seeds), `compare` and its refusal of different seeds, writing a map and reading it back, and the memory that removed keys hold. tests/model.tests also runs generated steps and combinations against a model of the whole population, with colliding hashes.
