@@ -1,6 +1,8 @@
 // Gives each key its hash. Services compare maps that were made by different builds, so these
 // hashes can never change. README.md defines them, and hashing.tests pins them.
 
+part proofs/hash_definition
+
 import siphash
 import uuid
 
@@ -24,6 +26,8 @@ pub fn Hasher.add(self, part: any SampleKey) -> Hasher { part.add_to(self) }
 
 // Adds some bytes as one part. Parts don't run together, so ("ab", "c") differs from ("a", "bc").
 pub fn Hasher.add_bytes(self, bytes: [u8]) -> Hasher {
+  claim result.seed == @seed and result.state == next_state(@seed, @state, bytes)
+
   var secret = [u8(0); 16]
   secret[..8].copy_from(@seed.le_bytes())
   Hasher { seed: @seed, state: siphash.siphash13(secret, @state, bytes) }
