@@ -1,4 +1,5 @@
-import ../samplemap { Count, SampleMap, SeedMismatch, Total }
+import bytes
+import ../samplemap { Count, SampleMap, SeedMismatch, Snapshot, Total }
 
 // Each id from `start` up to `end` has spent its last digit.
 fn spending(start: Int, end: Int, capacity: Int, seed: u64) -> SampleMap<Int, Int> {
@@ -21,6 +22,58 @@ test "estimates are exact until a key is evicted" {
   overlap = map.compare(spending(15, 25, 20, 7))
   expect overlap.only_first == exactly(15.0) and overlap.only_second == exactly(5.0)
   expect overlap.both == exactly(5.0) and overlap.similarity == 0.2
+}
+
+// A map that has kept these amounts at a rate of 3/4, so that its estimates can be worked out by
+// hand. A sum is 4/3 of the kept one, and its standard error is 2/3 of the root of their squares.
+fn three_quarters(amounts: [F64]) -> SampleMap<Int, F64> {
+  empty = Snapshot<Int, F64> { capacity: 100, seed: 7, threshold: 3 << 51, entries: Map() }
+  var map = bytes.try_decode<SampleMap<Int, F64>>(bytes.encode(empty)) else panic("it's valid")
+  ids = List.filled_by(100, id => id).filter(id => map.covers(id))
+  for i, amount in amounts { map.put(ids[i], amount) }
+  map
+}
+
+fn total_of(amounts: [F64]) -> Total { three_quarters(amounts).estimate_sum((_, amount) => amount) }
+
+fn is_near(got: F64, expected: F64) -> Bool { (got - expected).abs() <= 1e-12 * expected.abs() }
+
+test "a sum and its standard error are scaled by the rate" {
+  expect three_quarters([]).rate() == 0.75
+  expect total_of([9.0, 12.0]) == Total { value: 28.0, standard_error: 10.0 }
+  expect total_of([0.0, 0.375, 0.0]) == Total { value: 0.5, standard_error: 0.25 }
+}
+
+test "refunds are taken off a sum, and add to its standard error" {
+  expect total_of([9.0, -12.0]) == Total { value: -4.0, standard_error: 10.0 }
+  expect total_of([-9.0, -12.0]) == Total { value: -28.0, standard_error: 10.0 }
+  expect spending(0, 20, 20, 7).estimate_sum((_, spent) => spent - 5)
+    == Total { value: -10.0, standard_error: 0.0 }
+}
+
+test "amounts that cancel out still have a standard error" {
+  expect total_of([3.0, -3.0, -3.0, 3.0]) == Total { value: 0.0, standard_error: 4.0 }
+  expect total_of([0.0, -0.0]) == Total { value: 0.0, standard_error: none }
+  expect total_of([]) == Total { value: 0.0, standard_error: none }
+}
+
+type Usd = Decimal(2)
+
+test "a Decimal is added as its value, and large Ints don't overflow" {
+  map = spending(0, 4, 4, 7)
+  price: Usd = 1.25
+  expect map.estimate_sum((_, _) => price).value == 5.0
+  expect map.estimate_sum((_, _) => Int.min_value()).value == 4.0 * F64(Int.min_value())
+}
+
+// The ends of a range are the sizes n for which 30 is 1.96 standard deviations from what's
+// expected, which solve (30 - 0.75 * n)^2 = 1.96^2 * n * 0.75 * 0.25.
+test "a count and its range are scaled by the rate" {
+  map = three_quarters(List.filled(30, 1.0) + List.filled(6, -1.0))
+  count = map.estimate_count((_, amount) => amount > 0.0)
+  expect count.value == 40.0 and map.estimate_size().value == 48.0
+  expect is_near(count.low, 33.45477609623393) and is_near(count.high, 47.8257572370994)
+  expect map.estimate_count((_, _) => true) == map.estimate_size()
 }
 
 test "finding nothing in a sample isn't taken for certainty" {
