@@ -33,18 +33,26 @@ pub fn SampleMap.estimate_count(self, matches: fn(K, V) -> Bool) -> Count {
 // Estimates the sum of an amount over the population. If a few keys hold most of the sum, a sample
 // usually misses them, and then both the value and its standard error are too low.
 pub fn SampleMap.estimate_sum<K, V, N: Number>(self, amount_of: fn(K, V) -> N) -> Total {
-  var sum = 0.0, sum_of_squares = 0.0
+  var sum = 0.0, sum_of_squares = 0.0, root_of_extremes = 0.0
   for key, value in @entries {
     amount = F64(amount_of(key, value))
     sum += amount
-    sum_of_squares += amount * amount
+
+    // Squares can overflow or round to 0. hypot avoids that, but is too slow for every amount.
+    with_square = sum_of_squares + amount * amount
+    if 1e-280 < with_square < 1e280 {
+      sum_of_squares = with_square
+    } else if amount != 0.0 {
+      root_of_extremes = root_of_extremes.hypot(amount)
+    }
   }
 
   if @threshold == hash_limit { return Total { value: sum, standard_error: 0.0 } }
 
   rate = @rate()
-  error = (sum_of_squares * (1.0 - rate)).sqrt() / rate
-  Total { value: sum / rate, standard_error: if sum_of_squares == 0.0 { none } else { error } }
+  root_of_squares = sum_of_squares.sqrt().hypot(root_of_extremes)
+  error = root_of_squares * (1.0 - rate).sqrt() / rate
+  Total { value: sum / rate, standard_error: if root_of_squares == 0.0 { none } else { error } }
 }
 
 // Estimates how this population's keys overlap with another's, from the keys that both maps cover.

@@ -57,6 +57,13 @@ test "amounts that cancel out still have a standard error" {
   expect total_of([]) == Total { value: 0.0, standard_error: none }
 }
 
+test "amounts have a standard error even if an F64 can't hold their squares" {
+  unit = each(1e-300, 1e-200, 1e-160, 1e-141, 1e139, 1e160, 1e300)
+  total = total_of([9.0 * unit, 0.0, -12.0 * unit])
+  expect is_near(total.value, -4.0 * unit)
+  expect total.standard_error is some(error) and is_near(error, 10.0 * unit)
+}
+
 type Usd = Decimal(2)
 
 test "a Decimal is added as its value, and large Ints don't overflow" {
