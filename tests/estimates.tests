@@ -96,6 +96,27 @@ test "empty maps have no similarity, and different seeds can't be compared" {
   expect empty.compare(spending(0, 0, 5, 8)) fails SeedMismatch {}
 }
 
+test "different seeds can't be compared, even after evictions" {
+  size = each(0, 100)
+  expect spending(0, 100, 5, 7).compare(spending(0, size, 5, 8)) fails SeedMismatch {}
+  expect spending(0, size, 5, 7).compare(spending(0, 100, 5, 8)) fails SeedMismatch {}
+}
+
+test "similarity doesn't depend on how much room each map has" {
+  large = spending(0, 1000, 500, 7)
+  same = spending(0, 1000, 10, 7)
+  apart = spending(1000, 2000, 10, 7)
+  expect large.compare(same).similarity == 1.0 and same.compare(large).similarity == 1.0
+  expect large.compare(apart).similarity == 0.0 and apart.compare(large).similarity == 0.0
+}
+
+test "maps have no similarity if their keys are all outside the shared sample" {
+  var narrow = spending(0, 1000, 1, 7)
+  narrow.retain((_, _) => false)
+  few = spending(1000, 1005, 5, 7)
+  expect few.compare(narrow).similarity is none and narrow.compare(few).similarity is none
+}
+
 test "a count's range is in order, and allows for the kept keys" (size: u8, room: u8, seed: u64) {
   map = spending(0, size, Int(room) + 1, seed)
   count = map.estimate_size()

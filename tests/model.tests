@@ -167,3 +167,28 @@ test "joins and differences agree with those of the populations" (
     }
   }
 }
+
+test "a comparison agrees with the keys of the populations that both maps cover" (
+  seed: u64,
+  first: Script,
+  second: Script,
+) {
+  a = side_after(first.steps, first.capacity, seed)
+  b = side_after(second.steps, second.capacity, seed)
+  covered = all_ids().filter(id => a.model.covers(id) and b.model.covers(id))
+  ours = Set.of(covered.filter(id => a.model.population.has(id)))
+  theirs = Set.of(covered.filter(id => b.model.population.has(id)))
+  both = F64(ours.intersection(theirs).size)
+  either = F64(ours.union(theirs).size)
+  rate = F64(min(a.model.threshold, b.model.threshold)) / F64(1 << 53)
+
+  overlap = a.map.compare(b.map)
+  expect overlap.only_first.value == F64(ours.difference(theirs).size) / rate
+  expect overlap.only_second.value == F64(theirs.difference(ours).size) / rate
+  expect overlap.both.value == both / rate
+  if either == 0.0 {
+    expect overlap.similarity is none
+  } else {
+    expect overlap.similarity == both / either
+  }
+}
