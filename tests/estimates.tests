@@ -169,3 +169,64 @@ test "ranges include the truth for about 95% of seeds" {
 
   expect 925 <= sizes <= 975 and 925 <= counts <= 975 and 925 <= sums <= 975
 }
+
+// What a thousand seeds say of a number of keys that's known.
+data Trial { truth: F64, total: F64 = 0.0, hits: Int = 0 }
+
+fn Trial.add(edit self, count: Count) {
+  @total += count.value
+  @hits += Int(count.includes(@truth))
+}
+
+// The mean's standard deviation is at most 0.8% in these trials, and that of the hits is 7.
+fn Trial.is_fair(self) -> Bool {
+  0.975 < @total / 1000.0 / @truth < 1.025 and 925 <= @hits <= 975
+}
+
+test "estimates from two maps are unbiased, and their ranges hold, when their thresholds differ" {
+  var only_first = Trial { truth: 200.0 }, both = Trial { truth: 100.0 }
+  var only_second = Trial { truth: 150.0 }, either = Trial { truth: 450.0 }
+  var low_spenders = Trial { truth: 180.0 }, similarities = 0.0
+  for seed in 0..1000 {
+    a = spending(0, 300, 150, u64(seed))
+    b = spending(200, 450, 40, u64(seed))
+    overlap = a.compare(b)
+    only_first.add(overlap.only_first)
+    both.add(overlap.both)
+    only_second.add(overlap.only_second)
+    similarities += overlap.similarity else panic("each map has keys")
+
+    // This merge doesn't fit, so it lowers the threshold further.
+    merged = b.merge(a, (x, _) => x)
+    either.add(merged.estimate_size())
+    low_spenders.add(merged.estimate_count((_, spent) => spent < 4))
+  }
+
+  for trial in [only_first, both, only_second, either, low_spenders] { expect trial.is_fair() }
+  expect 0.975 < similarities / 1000.0 / (100.0 / 450.0) < 1.025
+}
+
+test "a sum with refunds is unbiased, and its standard error holds" {
+  var sums = 0.0, hits = 0
+  for seed in 0..1000 {
+    total = spending(0, 400, 60, u64(seed)).estimate_sum((_, spent) => spent - 4)
+    error = total.standard_error else panic("some amounts aren't 0")
+    sums += total.value
+    hits += Int((total.value - 200.0).abs() <= 1.96 * error)
+  }
+
+  // The mean has a standard deviation of 4.5.
+  expect 185.0 < sums / 1000.0 < 215.0 and 925 <= hits <= 975
+}
+
+// Counts are whole numbers, so a range that rests on very few keys can't be right 95% of the time.
+test "a range still holds for most seeds if few keys match, or few were evicted" {
+  (size, capacity, matching) = each((400, 20, 3), (101, 100, 101))
+  var hits = 0
+  for seed in 0..1000 {
+    count = spending(0, size, capacity, u64(seed)).estimate_count((id, _) => id < matching)
+    hits += Int(count.includes(F64(matching)))
+  }
+
+  expect hits >= 820
+}
