@@ -20,7 +20,11 @@ pub data Overlap { only_first: Count, both: Count, only_second: Count, similarit
 const deviations = 1.96
 
 // The share of all keys that the map covers. It's 1 until the first eviction, and never 0.
-pub fn SampleMap.rate(self) -> F64 { rate_under(@threshold) }
+pub fn SampleMap.rate(self) -> F64 {
+  claim 0.0 < result <= 1.0
+
+  rate_under(@threshold)
+}
 
 // Estimates how many keys the population has.
 pub fn SampleMap.estimate_size(self) -> Count { scaled_count(@entries.size, @rate()) }
@@ -58,6 +62,30 @@ pub fn SampleMap.estimate_sum<K, V, N: Number>(self, amount_of: fn(K, V) -> N) -
 // Estimates how this population's keys overlap with another's, from the keys that both maps cover.
 pub fn SampleMap.compare<K, V, W: Owned>(self, other: SampleMap<K, W>) -> Overlap
     fails SeedMismatch {
+  // The keys that the other map keeps, and that it knows to be absent. The rest aren't counted.
+  spec shared = @entries.count((key, _) => other.get(key) is :kept(_))
+  spec ours = @entries.count((key, _) => other.get(key) is :absent)
+  spec theirs = other.entries.count((key, _) => @get(key) is :absent)
+  spec lower_rate = rate_under(min(@threshold, other.threshold))
+
+  claim fails == (@seed != other.seed)
+  claim if succeeds {
+    identical(result.only_first, scaled_count(ours, lower_rate))
+      and identical(result.both, scaled_count(shared, lower_rate))
+      and identical(result.only_second, scaled_count(theirs, lower_rate))
+  }
+
+  claim if succeeds {
+    if result.similarity is some(similarity) {
+      ours + shared + theirs > 0
+        and identical(similarity, F64(shared) / F64(ours + shared + theirs))
+    } else {
+      ours + shared + theirs == 0
+    }
+  }
+
+  claim if succeeds and result.similarity is some(similarity) { 0.0 <= similarity <= 1.0 }
+
   threshold = @shared_threshold(other)
   only_first = @count_missing_from(other, threshold)
   only_second = other.count_missing_from(self, threshold)
