@@ -77,3 +77,36 @@ test "a steady turnover of keys needs no more memory" {
 
   expect map.threshold == 1 << 53
 }
+
+test "removed keys are forgotten, whichever call removes them and however large the capacity" {
+  uses_retain = each(true, false)
+  var map = SampleMap<Int, Int>.new(each(10, 1_000_000), 7)
+  for id in 0..5000 {
+    map.put(id, 1)
+    if uses_retain { map.retain((key, _) => key > id - 9) } else { map.remove(id - 9) }
+    expect map.queue.size <= 20
+  }
+}
+
+test "changing a kept key needs no more memory" {
+  var map = SampleMap<Int, Int>.new(10, 7)
+  for _ in 0..100 {
+    map.put(1, 1)
+    map.update(2, 0, (edit count) => { count += 1 })
+  }
+
+  expect map.queue.size == 2
+}
+
+// Rebuilding it on each removal would give the same answers, in quadratic time.
+test "emptying a map rebuilds its queue with fewer keys in all than it had" {
+  var map = SampleMap<Int, Int>.new(1000, 7), rebuilt = 0
+  for id in 0..1000 { map.put(id, 1) }
+  for id in 0..1000 {
+    before = map.queue.size
+    map.remove(id)
+    if map.queue.size != before { rebuilt += map.queue.size }
+  }
+
+  expect rebuilt < 1000 and map.queue.is_empty()
+}
