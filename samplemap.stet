@@ -43,6 +43,12 @@ pub type SampleMap<K: Key + Copy + Owned + SampleKey, V: Owned> {
     @threshold <= old @threshold and @seed == old @seed and @capacity == old @capacity
   }
 
+  // The queue's leftovers from removals never outnumber the capacity, or the most keys ever kept.
+  claim @queue.size - @entries.size <= @capacity
+  claim every method {
+    @queue.size - @entries.size <= max(old @queue.size - old @entries.size, @entries.size)
+  }
+
 type Queued<K> { hash: Hash, key: K }
 
 // Returns an empty map that keeps at most `capacity` keys. Maps have to share a seed to be
@@ -118,7 +124,7 @@ pub fn SampleMap.remove(edit self, key: K) -> ignorable Lookup<V> {
 
   if not @covers(key) { return :outside }
   value = @entries.swap_remove(key) else return :absent
-  @tidy_queue()
+  tidy(edit @queue, @entries, @seed)
   :kept(value)
 }
 
@@ -129,7 +135,7 @@ pub fn SampleMap.retain(edit self, keep: fn(K, V) -> Bool) {
   claim every key, value in @entries { identical((old @entries).get(key), some(value)) }
 
   @entries.retain(keep)
-  @tidy_queue()
+  tidy(edit @queue, @entries, @seed)
 }
 
 // Adds a covered key that's absent. Returns false if that key is the one evicted to make room.
@@ -147,13 +153,16 @@ fn SampleMap.admit(edit self, key: K, hash: Hash, take value: V) -> Bool {
 }
 
 // Rebuilds the queue once it's mostly removed keys, which keeps it within twice the capacity.
-fn SampleMap.tidy_queue(edit self) {
-  claim identical(@entries, old @entries) and @threshold == old @threshold
-
-  if @queue.size > 2 * @entries.size { @queue = queue_of(@entries, @seed) }
+fn tidy<K: Key + Copy + Owned + SampleKey, V>(
+  edit queue: Heap<Queued<K>>,
+  entries: Map<K, V>,
+  seed: u64,
+) {
+  if queue.size > 2 * entries.size { queue = queue_of(entries, seed) }
 }
 
 fn queue_of<K: Key + Copy + SampleKey, V>(entries: Map<K, V>, seed: u64) -> Heap<Queued<K>> {
+  claim result.size == entries.size
   claim every threshold: Threshold {
     if all_under(entries, seed, threshold) { is_queue_for(result, entries, seed, threshold) }
   }
@@ -173,6 +182,7 @@ fn evict<K: Key + Owned + SampleKey, V>(
     and is_queue_for(queue, entries, seed, threshold)
   claim entries.size <= capacity and threshold <= old threshold
   claim is_queue_for(queue, entries, seed, threshold)
+  claim queue.size - entries.size <= old queue.size - old entries.size
   claim every key: K {
     identical(
       entries.get(key),
@@ -186,6 +196,7 @@ fn evict<K: Key + Owned + SampleKey, V>(
   // Keys with the same hash have to leave together, since no threshold can separate them.
   while queue.peek() is some(top) and (entries.size > capacity or top.hash >= threshold) {
     invariant threshold <= old threshold
+    invariant queue.size - entries.size <= old queue.size - old entries.size
     invariant is_queue_for(queue, entries, seed, threshold + 1)
     invariant every key: K {
       if entries.has(key) or hash_of(key, seed) < threshold {
