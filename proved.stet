@@ -1,12 +1,13 @@
 // Laws about several calls. This file is only here for its proofs, and users can't import it.
-import ./samplemap { Capacity, SampleMap }
+import ./samplemap { Capacity, SampleMap, SeedMismatch }
 
 // Each value lists its key's events, so an update that's missed or repeated changes it.
 pub type Histories = SampleMap<Text, List<Int>>
+pub type Population = Map<Text, List<Int>>
 pub type Change = append(Text, Int) | restart(Text, Int) | remove(Text) | drop_longer_than(Int)
 
 // Whether each answer that the map gives is true of the whole population.
-pub spec fn agrees(map: Histories, population: Map<Text, List<Int>>) -> Bool {
+pub spec fn agrees(map: Histories, population: Population) -> Bool {
   every key: Text {
     match map.get(key) {
       :kept(history) => population.get(key) == history
@@ -17,7 +18,7 @@ pub spec fn agrees(map: Histories, population: Map<Text, List<Int>>) -> Bool {
 }
 
 // Makes a change to both a map and an ordinary Map that has every key.
-pub fn apply(edit map: Histories, edit population: Map<Text, List<Int>>, change: Change) {
+pub fn apply(edit map: Histories, edit population: Population, change: Change) {
   claim if agrees(old map, old population) { agrees(map, population) }
 
   // A key that has left the sample never comes back.
@@ -46,15 +47,89 @@ pub fn apply(edit map: Histories, edit population: Map<Text, List<Int>>, change:
 }
 
 // After any changes, a kept key has its whole history, and an absent key really is absent.
-pub fn replay(
-  capacity: Capacity,
-  seed: u64,
-  changes: [Change],
-) -> (Histories, Map<Text, List<Int>>) {
+pub fn replay(capacity: Capacity, seed: u64, changes: [Change]) -> (Histories, Population) {
   claim agrees(result.0, result.1)
 
-  var map = Histories.new(capacity, seed), population = Map<Text, List<Int>>()
+  var map = Histories.new(capacity, seed), population = Population()
   for change in changes { apply(edit map, edit population, change) }
 
   (map, population)
+}
+
+// A map, and the whole population that it stands for.
+pub data Service { map: Histories, population: Population }
+
+spec fn Service.is_faithful(self) -> Bool { agrees(@map, @population) }
+
+// The point of the package: if one service keeps a customer, then so does each other service that
+// has seen that customer, unless its threshold is lower.
+pub proof fn samples_line_up(a: Service, b: Service, key: Text) {
+  require a.is_faithful(), b.is_faithful()
+  require a.map.seed == b.map.seed, a.map.threshold <= b.map.threshold
+  claim if a.map.entries.has(key) { b.map.entries.has(key) == b.population.has(key) }
+}
+
+// A merged key has all of the first service's events, and then all of the second's.
+pub fn merged(a: Service, b: Service) -> Histories fails SeedMismatch {
+  // A list has room for 2^48 items, so two such histories can always be joined.
+  require a.map.entries.all((_, history) => history.size <= 1 << 47)
+  require b.map.entries.all((_, history) => history.size <= 1 << 47)
+  claim if succeeds and a.is_faithful() and b.is_faithful() {
+    every key: Text {
+      match result.get(key) {
+        :kept(history) => (a.population.has(key) or b.population.has(key))
+          and history == (a.population.get(key) else []) + (b.population.get(key) else [])
+        :absent => not a.population.has(key) and not b.population.has(key)
+        :outside => not result.covers(key)
+      }
+    }
+  }
+
+  a.map.merge(b.map, (ours, theirs) => ours + theirs)
+}
+
+pub fn joined(a: Service, b: Service) -> SampleMap<Text, (List<Int>, List<Int>)>
+    fails SeedMismatch {
+  claim if succeeds and a.is_faithful() and b.is_faithful() {
+    every key: Text {
+      match result.get(key) {
+        :kept(both) => a.population.get(key) == both.0 and b.population.get(key) == both.1
+        :absent => not a.population.has(key) or not b.population.has(key)
+        :outside => not a.map.covers(key) or not b.map.covers(key)
+      }
+    }
+  }
+
+  a.map.join(b.map)
+}
+
+// A key that the second service evicted is never paired with a none.
+pub fn left_joined(a: Service, b: Service) -> SampleMap<Text, (List<Int>, List<Int>?)>
+    fails SeedMismatch {
+  claim if succeeds and a.is_faithful() and b.is_faithful() {
+    every key: Text {
+      match result.get(key) {
+        :kept(both) => a.population.get(key) == both.0 and b.population.get(key) == both.1
+        :absent => not a.population.has(key)
+        :outside => not a.map.covers(key) or not b.map.covers(key)
+      }
+    }
+  }
+
+  a.map.left_join(b.map)
+}
+
+// A key that the second service evicted is never taken for one that it hasn't seen.
+pub fn subtracted(a: Service, b: Service) -> Histories fails SeedMismatch {
+  claim if succeeds and a.is_faithful() and b.is_faithful() {
+    every key: Text {
+      match result.get(key) {
+        :kept(history) => a.population.get(key) == history and not b.population.has(key)
+        :absent => not a.population.has(key) or b.population.has(key)
+        :outside => not a.map.covers(key) or not b.map.covers(key)
+      }
+    }
+  }
+
+  a.map.subtract(b.map)
 }
