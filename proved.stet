@@ -133,3 +133,14 @@ pub fn subtracted(a: Service, b: Service) -> Histories fails SeedMismatch {
 
   a.map.subtract(b.map)
 }
+
+// A format writes a map's snapshot. No map's snapshot is refused, and none loses anything.
+pub fn sent(map: Histories) -> Histories? {
+  claim result is some(received)
+    and received.capacity == map.capacity
+    and received.seed == map.seed
+    and received.threshold == map.threshold
+    and every key: Text { received.entries.get(key) == map.entries.get(key) }
+
+  Histories.from_stand_in(map.stand_in())
+}
