@@ -26,6 +26,11 @@ pub fn apply(edit map: Histories, edit population: Population, change: Change) {
     if map.covers(key) { (old map).covers(key) }
   }
 
+  // Nobody is turned away while the whole population would fit.
+  claim if agrees(old map, old population) and population.size <= map.capacity {
+    map.threshold == old map.threshold
+  }
+
   match change {
     :append(key, event) => {
       map.update(key, [], (edit history) => history.push(event))
@@ -44,6 +49,21 @@ pub fn apply(edit map: Histories, edit population: Population, change: Change) {
       population.retain((_, history) => history.size <= size)
     }
   }
+
+  prove if agrees(old map, old population) and map.threshold != old map.threshold {
+    population.size > map.capacity
+  } by {
+    larger_with_one_more((old map).entries, population)
+  }
+}
+
+proof fn larger_with_one_more(kept: Population, population: Population) {
+  require every key, _ in kept { population.has(key) }
+  require any key, _ in population { not kept.has(key) }
+  claim population.size > kept.size
+
+  extra = population.keys().first_where(key => not kept.has(key)) else return
+  pigeonhole(kept.keys() + [extra], key => key, population.keys())
 }
 
 // After any changes, a kept key has its whole history, and an absent key really is absent.
