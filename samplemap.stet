@@ -195,8 +195,6 @@ fn evict<K: Key + Owned + SampleKey, V>(
 
   // Keys with the same hash have to leave together, since no threshold can separate them.
   while queue.peek() is some(top) and (entries.size > capacity or top.hash >= threshold) {
-    invariant threshold <= old threshold
-    invariant queue.size - entries.size <= old queue.size - old entries.size
     invariant is_queue_for(queue, entries, seed, threshold + 1)
     invariant every key: K {
       if entries.has(key) or hash_of(key, seed) < threshold {
