@@ -17,6 +17,15 @@ test "different seeds are refused, even for empty maps" {
   expect a.subtract(b) fails SeedMismatch {}
 }
 
+test "a refusal says why, and doesn't name the seeds" {
+  _ = counted(0, 5, 10, seed: 1).join(counted(0, 5, 10, seed: 2)) catch e {
+    expect "{e}" == "the maps have different seeds"
+    return
+  }
+
+  panic("the join should have failed")
+}
+
 test "merged shards are the map that would have seen every event" {
   var whole = SampleMap<Int, Int>.new(50, 7)
   var shards = List.filled(3, SampleMap<Int, Int>.new(50, 7))
