@@ -12,9 +12,11 @@
 5. Maps with the same seed give a key the same hash, in every process and every release.
 6. Combining maps uses the lowest threshold, and its result is exact for every key that it covers.
 7. Maps with different seeds are never combined.
+8. A map's JSON and bytes never change, since other builds read them.
 
 ## Other rules
 - Keys with the same hash are evicted together, so a map can have fewer keys than its capacity just after an eviction.
 - A key that's removed and then updated starts a new history.
 - A merge treats its maps as separate streams of events. Merging the same map in twice counts it twice, and a key that's removed from one map still comes from the other.
 - `estimate_sum` adds in floating point, so even at a rate of 1 it may round, as it does above 2^53.
+- `estimate_sum`'s standard error is 0 at a rate of 1. Otherwise it's none only if every kept amount is 0, and not if they merely cancel out.

@@ -50,8 +50,8 @@ The *population* is what an ordinary Map would hold after the same calls. A map 
 | `a.compare(b)` | Counts of the keys in each population alone and in both, and their Jaccard similarity. |
 
 - **Combining** makes a new map with `a`'s capacity and the lower threshold. A merge that doesn't fit lowers it further. To lose nothing, merge into an empty map that has room. Each call on two maps fails with `SeedMismatch` if their seeds differ.
-- **Sending.** `json.encode` and `bytes.encode` write a map, and their decoders read it, if they can write its keys and values. What's written includes the seed.
-- **Estimates** from n kept keys are typically off by one part in √n. If a few keys hold most of a sum, the sample usually misses them, and then the sum and its standard error are both too low.
+- **Sending.** `json.encode` and `bytes.encode` write a map, and their decoders read it, if they can write its keys and values. What's written includes the seed, and won't change between releases.
+- **Estimates** from n kept keys are typically off by one part in √n. A count's range holds for as few as 80% of seeds if only a handful of its keys were kept, or only a handful evicted. If a few keys hold most of a sum, the sample usually misses them, and then the sum and its standard error are both too low.
 - **Cost.** A key outside the sample costs one hash, about 10 ns for an Int. A Str that you pass for a Text key is copied first. Admitting or removing one takes O(log capacity) time, amortized. Memory follows the most keys that the map has held.
 
 ## Keys and seeds
@@ -72,12 +72,23 @@ Someone who knows the seed and chooses keys can stay out of the sample, or crowd
 A key's hash won't change between releases. Start with a state of 0. For each part of the key, the next state is the SipHash-1-3 of the state's 8 bytes and then the part's bytes, keyed by the seed's 8 bytes and 8 zeros. Integers are 8 bytes, little-endian, text is UTF-8, and a UUID is its 16 bytes. The hash is `(state >> 11) | 1`, and the threshold starts at 2^53.
 
 ## What's proved
-- After any series of `update`, `put`, `remove` and `retain`, a kept key has its whole history, a key that's called absent really is, and only a key that isn't covered is called outside (proved.stet).
-- The threshold never rises, and removals leave it where it is.
-- A map never has more keys than its capacity. Its threshold drops only when a new key arrives at a full map, and then only the keys with the largest hash leave.
-- `merge`, `join`, `left_join` and `subtract` fail exactly when the seeds differ. Their results have the right value, or none, for each key that they cover. They use the lower threshold, and a merge goes below it only as far as it has to.
-- Once its fields are decoded, a map is accepted exactly when its keys fit its capacity and are under its threshold. That can't detect an entry that was dropped or altered on the way.
+- **Histories.** After any series of `update`, `put`, `remove` and `retain`, a kept key has its whole history, a key that's called absent really is, and only a key that isn't covered is called outside.
+- **The threshold** never rises, and removals leave it where it is. It drops only when a new key arrives at a full map, and then only the keys with the largest hash leave. So no key is turned away until the population outgrows the capacity.
+- **Size.** A map never has more keys than its capacity. Removed keys wait in a queue to be forgotten, and never outnumber the capacity, or the most keys that the map has held. That counts keys, and not bytes.
+- **Samples line up.** If a map keeps a key, so does each map with the same seed that has it in its population, unless that map's threshold is lower.
+- **Combining.** `merge`, `join`, `left_join`, `subtract` and `compare` fail exactly when the seeds differ. For each key that they cover, the first four give what the whole populations would. They use the lower threshold, and a merge goes below it only as far as it has to.
+- **Comparing.** `compare` counts exactly the keys that both maps cover, and its similarity is the share of those that both have, from 0 to 1. Scaling the counts up to the population is only tested.
+- **The hash** of a Text, a Str, an Int, a u32, a u64, a UUID or a pair of Texts follows the definition above, at any length. That relies on std's definitions of SipHash and of a number's or a UUID's bytes. Other pairs, and records, are only tested.
+- **Sending.** A map is rebuilt unchanged from the four fields that it writes. Once those are decoded, a map is accepted exactly when its keys fit its capacity and are under its threshold. That can't detect an entry that was dropped or altered on the way. Turning the fields into JSON or bytes and back is only tested.
 
-The first is proved for Text keys with lists of events, and the rest for the types and closures that proved.stet, the demo and the benchmark use.
+The proofs are about calls that return, and don't cover every type or closure. What's said of whole populations, and of rebuilding a map, is proved for Text keys with lists of events (proved.stet). `compare` is proved for a sample type that the prover supplies, and the rest for the types and closures that proved.stet, the demo and the benchmark use. Nothing checks that your own key's `add_to` gives equal keys the same hash.
 
-These are only tested: the hash's values and its even spread, all the estimates (for bias and for their ranges, over thousands of seeds), `compare` and its refusal of different seeds, writing a map and reading it back, and the memory that removed keys hold. tests/model.tests also runs generated steps and combinations against a model of the whole population, with colliding hashes.
+## What's only tested
+- The hash's even spread, and its values, against a separate implementation, for keys of up to 100,000 bytes.
+- The estimates, against answers worked out by hand, including refunds, amounts that cancel out, and tiny and huge ones. Their bias and ranges are tested over a thousand seeds or more, for single maps, merges and comparisons.
+- The exact JSON and bytes of a map, for each kind of key (tests/formats.tests), and the refusal of a message that's cut short or lacks a field.
+- That removals seldom rebuild the queue. Times are only measured, by the benchmark.
+
+tests/model.tests also runs generated steps, combinations and comparisons against a model of the whole population, with colliding hashes.
+
+One thing is checked at run time: `update` panics if it can't find the key that it has just found or admitted.
