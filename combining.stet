@@ -186,6 +186,7 @@ fn fitted<K: Key + Copy + Owned + SampleKey, V: Owned>(
 ) -> SampleMap<K, V> {
   proved require all_under(entries, seed, threshold)
   claim result.capacity == capacity and result.seed == seed and result.threshold <= threshold
+  claim result.queue.size <= result.entries.size
   claim if old entries.size <= capacity { result.threshold == threshold }
   claim result.threshold == threshold or count_up_to(old entries, seed, result.threshold) > capacity
   claim every key: K {
