@@ -1,3 +1,4 @@
+import bytes
 import sim
 import ../samplemap { SampleMap }
 
@@ -22,4 +23,38 @@ test "a small map is still small after a large one is merged into it" {
   direct = counted(20_000, 10)
   expect merged.entries == direct.entries
   expect bytes_to_copy(merged) <= 2 * bytes_to_copy(direct)
+}
+
+type Room = Int where 1 <= it <= 20
+type Crowd = Int where 0 <= it <= 3000
+type Call = put_each | merge | join | left_join | subtract | compare | send
+
+fn make_call(call: Call, edit small: Counts, other: Counts) {
+  match call {
+    :put_each => {
+      for id, count in other.entries { small.put(id, count) }
+    }
+    :merge => _ = small.merge(other, (x, y) => x + y)
+    :join => _ = small.join(other)
+    :left_join => _ = small.left_join(other)
+    :subtract => _ = small.subtract(other)
+    :compare => _ = small.compare(other)
+    :send => _ = bytes.try_decode<Counts>(bytes.encode(small))
+  }
+}
+
+// This counts freed bytes too, so it limits both what a call needs and what its result keeps. A key
+// takes about 50 bytes, and a table that grows by doubling allocates up to four times what it
+// holds.
+test "each call's memory is limited by the map's capacity, however many keys it's offered" (
+  capacity: Room,
+  own_keys: u8,
+  other_keys: Crowd,
+  seed: u64,
+) {
+  other = counted(other_keys, 3000, seed)
+  for call in Call.all {
+    var small = counted(own_keys, capacity, seed)
+    expect sim.bytes_allocated(() => make_call(call, edit small, other)) <= 1000 + 300 * capacity
+  }
 }
