@@ -21,6 +21,7 @@ pub fn SampleMap.merge<K, V: Owned + Copy>(
   claim fails == (@seed != other.seed)
   claim if succeeds { result.seed == @seed and result.capacity == @capacity }
   claim if succeeds { result.threshold <= min(@threshold, other.threshold) }
+  claim if succeeds { result.queue.size <= result.entries.size }
 
   // The threshold only drops further if the keys wouldn't have fitted under any higher one.
   claim if succeeds and result.threshold < min(@threshold, other.threshold) {
@@ -40,18 +41,40 @@ pub fn SampleMap.merge<K, V: Owned + Copy>(
   }
 
   threshold = @shared_threshold(other)
-  var entries = @paired(other, threshold, (ours, theirs) => {
+  entries = @paired(other, threshold, (ours, theirs) => {
     if theirs is some(value) { some(combine(ours, value)) } else { some(ours) }
   })
 
-  add_missing(edit entries, other, threshold)
-  prove every limit: Hash {
-    count_up_to(entries, @seed, limit) <= count_of_union(@entries, other.entries, @seed, limit)
-  } by {
-    union_has_no_fewer(entries, @entries, other.entries, @seed, limit)
+  // The other map may be far larger, so its keys come in one at a time, as they would by `put`.
+  spec own = entries
+  var merged = map_of(entries, @capacity, @seed, threshold)
+  for key, value in other.entries {
+    invariant merged.seed == @seed and merged.capacity == @capacity
+    invariant merged.threshold <= threshold and merged.queue.size <= merged.entries.size
+    invariant every kept, _ in merged.entries { @entries.has(kept) or other.entries.has(kept) }
+    invariant merged.threshold == threshold
+      or count_of_union(@entries, other.entries, @seed, merged.threshold) > @capacity
+    invariant every id: K {
+      if merged.covers(id) {
+        if own.has(id) or _rest.has(id) {
+          identical(merged.entries.get(id), own.get(id))
+        } else {
+          identical(merged.entries.get(id), other.entries.get(id))
+        }
+      }
+    }
+
+    hash = hash_of(key, @seed)
+    if hash < merged.threshold and not merged.entries.has(key) {
+      spec before = merged
+      _ = merged.admit(key, hash, value)
+      proof if merged.threshold != before.threshold {
+        union_has_more(before.entries, key, @entries, other.entries, @seed, merged.threshold)
+      }
+    }
   }
 
-  fitted(entries, @capacity, @seed, threshold)
+  merged
 }
 
 // Returns the keys that are in both maps, each with its two values.
@@ -75,7 +98,7 @@ pub fn SampleMap.join<K, V: Owned + Copy, W: Owned + Copy>(
 
   threshold = @shared_threshold(other)
   entries = @paired(other, threshold, (ours, theirs) => some((ours, copy try theirs)))
-  fitted(entries, @capacity, @seed, threshold)
+  map_of(entries, @capacity, @seed, threshold)
 }
 
 // Returns this map's keys, each with its value in both maps. A none means that the other
@@ -100,7 +123,7 @@ pub fn SampleMap.left_join<K, V: Owned + Copy, W: Owned + Copy>(
 
   threshold = @shared_threshold(other)
   entries: Map<K, (V, W?)> = @paired(other, threshold, (ours, theirs) => some((ours, theirs)))
-  fitted(entries, @capacity, @seed, threshold)
+  map_of(entries, @capacity, @seed, threshold)
 }
 
 // Returns this map's keys that the other population lacks, with their values.
@@ -122,7 +145,7 @@ pub fn SampleMap.subtract<K, V: Owned + Copy, W: Owned>(
   threshold = @shared_threshold(other)
   entries =
     @paired(other, threshold, (ours, theirs) => if theirs is none { some(ours) } else { none })
-  fitted(entries, @capacity, @seed, threshold)
+  map_of(entries, @capacity, @seed, threshold)
 }
 
 fn SampleMap.shared_threshold<K, V, W: Owned>(self, other: SampleMap<K, W>) -> Threshold
@@ -158,45 +181,20 @@ fn SampleMap.paired<K, V, W: Owned, R: Owned>(
   entries
 }
 
-// Adds the other map's keys that are under the threshold and aren't there yet.
-fn add_missing<K: Key + Copy + Owned + SampleKey, V: Owned + Copy>(
-  edit entries: Map<K, V>,
-  other: SampleMap<K, V>,
-  threshold: Threshold,
-) {
-  claim every key: K {
-    if (old entries).has(key) or hash_of(key, other.seed) >= threshold {
-      identical(entries.get(key), (old entries).get(key))
-    } else {
-      identical(entries.get(key), other.entries.get(key))
-    }
-  }
-
-  for key, value in other.entries {
-    if hash_of(key, other.seed) < threshold and not entries.has(key) { entries[key] = value }
-  }
-}
-
-// Makes a map of entries that are all under the threshold, and evicts any that don't fit.
-fn fitted<K: Key + Copy + Owned + SampleKey, V: Owned>(
+// Makes a map of entries that fit its capacity, and are all under its threshold.
+fn map_of<K: Key + Copy + Owned + SampleKey, V: Owned>(
   take entries: Map<K, V>,
   capacity: Capacity,
   seed: u64,
   threshold: Threshold,
 ) -> SampleMap<K, V> {
-  proved require all_under(entries, seed, threshold)
-  claim result.capacity == capacity and result.seed == seed and result.threshold <= threshold
+  proved require entries.size <= capacity and all_under(entries, seed, threshold)
+  claim result.capacity == capacity and result.seed == seed and result.threshold == threshold
   claim result.queue.size <= result.entries.size
-  claim if old entries.size <= capacity { result.threshold == threshold }
-  claim result.threshold == threshold or count_up_to(old entries, seed, result.threshold) > capacity
-  claim every key: K {
-    if result.covers(key) { identical(result.entries.get(key), (old entries).get(key)) }
-  }
+  claim identical(result.entries, old entries)
 
   queue = queue_of(entries, seed)
-  var map = SampleMap { capacity, seed, threshold, entries, queue }
-  evict(edit map.entries, edit map.queue, edit map.threshold, capacity, proof_only(seed))
-  map
+  SampleMap { capacity, seed, threshold, entries, queue }
 }
 
 // Whether this map has the first one's seed and capacity, and the lower of the two thresholds.

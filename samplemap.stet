@@ -145,6 +145,7 @@ fn SampleMap.admit(edit self, key: K, hash: Hash, take value: V) -> Bool {
   claim if result { identical(@entries.get(key), some(old value)) }
   claim @keeps_others_of(old self, key)
   claim @only_made_room(old self, key)
+  claim @queue.size - @entries.size <= old @queue.size - old @entries.size
 
   @entries[key] = value
   @queue.push(Queued { hash, key }, leaves_before)

@@ -47,5 +47,5 @@ fn restored<K: Key + Copy + Owned + SampleKey, V: Owned>(
     return none
   }
 
-  fitted(entries, capacity, seed, threshold)
+  map_of(entries, capacity, seed, threshold)
 }

@@ -2,17 +2,20 @@
 
 part of samplemap
 
-proof fn union_has_no_fewer<K: Key + Copy + SampleKey, V>(
-  merged: Map<K, V>,
+proof fn union_has_more<K: Key + Copy + SampleKey, V>(
+  kept: Map<K, V>,
+  extra: K,
   first: Map<K, V>,
   second: Map<K, V>,
   seed: u64,
   limit: Int,
 ) {
-  require every key, _ in merged { first.has(key) or second.has(key) }
-  claim count_up_to(merged, seed, limit) <= count_of_union(first, second, seed, limit)
+  require every key, _ in kept { first.has(key) or second.has(key) }
+  require second.has(extra) and not kept.has(extra)
+  require all_under(kept, seed, limit + 1) and hash_of(extra, seed) <= limit
+  claim count_of_union(first, second, seed, limit) > kept.size
 
-  counted = merged.keys().filter(key => hash_of(key, seed) <= limit)
+  counted = kept.keys() + [extra]
   ours = first.keys().filter(key => hash_of(key, seed) <= limit)
   theirs = second.keys().filter(key => hash_of(key, seed) <= limit and not first.has(key))
   prove ours.size + theirs.size == count_of_union(first, second, seed, limit)
