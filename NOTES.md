@@ -13,6 +13,7 @@
 6. Combining maps uses the lowest threshold, and its result is exact for every key that it covers.
 7. Maps with different seeds are never combined.
 8. A map's JSON and bytes never change, since other builds read them.
+9. Each key's hash depends on the seed, so that no key is sure to be kept.
 
 ## Other rules
 - Keys with the same hash are evicted together, so a map can have fewer keys than its capacity just after an eviction.

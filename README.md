@@ -67,6 +67,8 @@ Account is SampleKey {
 }
 ```
 
+Each key has to add at least one part, so begin a list with its size, and a variant or an optional with a number for its case. A key that added nothing would be kept under every seed, and inflate your estimates. `stet prove` and `stet release` refuse an `add_to` that they can't prove leaves `has_part` true.
+
 Someone who knows the seed and chooses keys can stay out of the sample, or crowd others out of it. If that matters, use a random seed and keep it private.
 
 A key's hash won't change between releases. Start with a state of 0. For each part of the key, the next state is the SipHash-1-3 of the state's 8 bytes and then the part's bytes, keyed by the seed's 8 bytes and 8 zeros. Integers are 8 bytes, little-endian, text is UTF-8, and a UUID is its 16 bytes. The hash is `(state >> 11) | 1`, and the threshold starts at 2^53.
@@ -81,7 +83,7 @@ A key's hash won't change between releases. Start with a state of 0. For each pa
 - **The hash** of a Text, a Str, an Int, a u32, a u64, a UUID or a pair of Texts follows the definition above, at any length. That relies on std's definitions of SipHash and of a number's or a UUID's bytes. Other pairs, and records, are only tested.
 - **Sending.** A map is rebuilt unchanged from the four fields that it writes. Once those are decoded, a map is accepted exactly when its keys fit its capacity and are under its threshold. That can't detect an entry that was dropped or altered on the way. Turning the fields into JSON or bytes and back is only tested.
 
-The proofs are about calls that return, and don't cover every type or closure. What's said of whole populations, and of rebuilding a map, is proved for Text keys with lists of events (proved.stet). `compare` is proved for a sample type that the prover supplies, and the rest for the types and closures that proved.stet, the demo and the benchmark use. Nothing checks that your own key's `add_to` gives equal keys the same hash.
+The proofs are about calls that return, and don't cover every type or closure. What's said of whole populations, and of rebuilding a map, is proved for Text keys with lists of events (proved.stet). `compare` is proved for a sample type that the prover supplies, and the rest for the types and closures that proved.stet, the demo and the benchmark use. That your own key adds a part is proved with your program.
 
 ## What's only tested
 - The hash's even spread, and its values, against a separate implementation, for keys of up to 100,000 bytes.

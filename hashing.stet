@@ -17,26 +17,37 @@ pub type Hash = Int where 0 < it < hash_limit
 //     Account is SampleKey {
 //       fn add_to(self, hasher: Hasher) -> Hasher { hasher.add(@region).add(@number) }
 //     }
-pub trait SampleKey { add_to(self, hasher: Hasher) -> Hasher uses nothing }
+//
+// Each key has to add something, so begin a list with its size, and a variant with its case's
+// number. Otherwise it would be kept under every seed, and estimates would count it many times.
+pub trait SampleKey {
+  add_to(self, hasher: Hasher) -> Hasher uses nothing
+    claim result.has_part
+}
 
-// A hash that's being worked out. A key only supplies its parts, so it can't leave out the seed.
-pub type Hasher { seed: u64, state: u64 }
+// A hash that's being worked out. The seed is mixed in with each part that's added.
+pub type Hasher { seed: u64, state: u64, pub readonly has_part: Bool }
 
 // Returns the hasher with one more part of a key.
-pub fn Hasher.add(self, part: any SampleKey) -> Hasher { part.add_to(self) }
+pub fn Hasher.add(self, part: any SampleKey) -> Hasher {
+  claim result.has_part
+
+  part.add_to(self)
+}
 
 // Adds some bytes as one part. Parts don't run together, so ("ab", "c") differs from ("a", "bc").
 pub fn Hasher.add_bytes(self, bytes: [u8]) -> Hasher {
+  claim result.has_part
   claim result.seed == @seed and result.state == next_state(@seed, @state, bytes)
 
   var secret = [u8(0); 16]
   secret[..8].copy_from(@seed.le_bytes())
-  Hasher { seed: @seed, state: siphash.siphash13(secret, @state, bytes) }
+  Hasher { seed: @seed, state: siphash.siphash13(secret, @state, bytes), has_part: true }
 }
 
 pub fn hash_of<K: SampleKey>(key: K, seed: u64) -> Hash {
   // The hash is odd, so no threshold is ever 0, which estimates would have to divide by.
-  Int(key.add_to(Hasher { seed, state: 0 }).state >> 11) | 1
+  Int(key.add_to(Hasher { seed, state: 0, has_part: false }).state >> 11) | 1
 }
 
 pub Text is SampleKey {
