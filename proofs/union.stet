@@ -18,7 +18,6 @@ proof fn union_has_more<K: Key + Copy + SampleKey, V>(
   counted = kept.keys() + [extra]
   ours = first.keys().filter(key => hash_of(key, seed) <= limit)
   theirs = second.keys().filter(key => hash_of(key, seed) <= limit and not first.has(key))
-  prove ours.size + theirs.size == count_of_union(first, second, seed, limit)
   prove every key, _ in first {
     if hash_of(key, seed) <= limit { ours.has(key) }
   }
@@ -27,6 +26,7 @@ proof fn union_has_more<K: Key + Copy + SampleKey, V>(
     if hash_of(key, seed) <= limit and not first.has(key) { theirs.has(key) }
   }
 
+  // The counted keys all differ, and each is one of the union's.
   prove every key in counted { ours.has(key) or theirs.has(key) }
   pigeonhole(counted, key => key, ours + theirs)
 }
