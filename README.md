@@ -51,7 +51,7 @@ The *population* is what an ordinary Map would hold after the same calls. A map 
 
 - **Combining** makes a new map with `a`'s capacity and the lower threshold. A merge that doesn't fit lowers it further. To lose nothing, merge into an empty map that has room. Each call on two maps fails with `SeedMismatch` if their seeds differ.
 - **Sending.** `json.encode` and `bytes.encode` write a map, and their decoders read it, if they can write its keys and values. What's written includes the seed, and won't change between releases.
-- **Estimates** from n kept keys are typically off by one part in √n. A count's range holds for as few as 80% of seeds if only a handful of its keys were kept, or only a handful evicted. If a few keys hold most of a sum, the sample usually misses them, and then the sum and its standard error are both too low.
+- **Estimates** from n kept keys are typically off by one part in √n. A count's range holds for as few as 79% of seeds if only a handful of its keys were kept, or only a handful evicted. If a few keys hold most of a sum, the sample usually misses them, and then the sum and its standard error are both too low.
 - **Cost.** A key outside the sample costs one hash, about 10 ns for an Int. A Str that you pass for a Text key is copied first. Admitting or removing one takes O(log capacity) time, amortized. Memory follows the most keys that the map has held, even during a merge with a far larger one.
 
 ## Keys and seeds

@@ -5,7 +5,7 @@
 part of samplemap
 
 // A number of keys. The true number is from `low` to `high` for about 95% of seeds, or as few as
-// 80% if only a handful of those keys were kept or evicted. All three are exact if the rate is 1.
+// 79% if only a handful of those keys were kept or evicted. All three are exact if the rate is 1.
 pub data Count { value: F64, low: F64, high: F64 }
 
 // A sum over keys. Its standard error is 0 if the rate is 1. Otherwise it's none if the kept
