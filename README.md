@@ -67,7 +67,7 @@ Account is SampleKey {
 }
 ```
 
-Each key has to add at least one part, so begin a list with its size, and a variant or an optional with a number for its case. A key that added nothing would be kept under every seed, and inflate your estimates. `stet prove` and `stet release` refuse an `add_to` that they can't prove leaves `has_part` true.
+Each key has to add at least one part, so begin a list with its size, and a variant or an optional with a number for its case. A key that added nothing would be kept under every seed, and inflate your estimates. So `stet prove` and `stet release` refuse an `add_to` unless they can prove that its result's `has_part` is true.
 
 Someone who knows the seed and chooses keys can stay out of the sample, or crowd others out of it. If that matters, use a random seed and keep it private.
 
