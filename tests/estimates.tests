@@ -230,3 +230,32 @@ test "a range still holds for most seeds if few keys match, or few were evicted"
 
   expect hits >= 820
 }
+
+// How many of the seeds 0 to 999 give a range that includes the truth.
+fn hits_of(truth: F64, count_with: fn(u64) -> Count fails SeedMismatch) -> Int {
+  var hits = 0
+  for seed in 0..1000 { hits += Int(count_with(u64(seed)).includes(truth)) }
+  hits
+}
+
+test "the range of a small group in a large population holds" {
+  set_time_limit(120s)
+  expect hits_of(17.0, seed => spending(0, 100_000, 1000, seed).estimate_count((id, _) => id < 17))
+    >= 930
+}
+
+test "the range of a map's size holds just after it has overflowed" {
+  expect hits_of(1001.0, seed => spending(0, 1001, 1000, seed).estimate_size()) >= 930
+}
+
+test "the range of one key in two holds" {
+  expect hits_of(1.0, seed => spending(0, 2, 1, seed).estimate_count((id, _) => id == 0)) >= 930
+}
+
+test "the range of a small difference between two populations holds" {
+  hits = hits_of(17.0, seed => {
+    spending(0, 10_000, 100, seed).compare(spending(17, 10_000, 100, seed)).only_first
+  })
+
+  expect hits >= 930
+}
