@@ -93,3 +93,13 @@ test "consecutive ids are spread evenly" {
   // Each count has a standard deviation of 31.
   expect counts.all(count => 880 <= count <= 1120)
 }
+
+// A key that chooses its own hash, which has to be odd. A search for real keys could never fill a
+// map whose rate is very low.
+pub data PlacedKey { hash: Hash, number: Int }
+
+pub PlacedKey is SampleKey {
+  fn add_to(self, hasher: Hasher) -> Hasher {
+    Hasher { ..hasher, state: u64(@hash) << 11, has_part: true }
+  }
+}

@@ -259,3 +259,20 @@ test "the range of a small difference between two populations holds" {
 
   expect hits >= 930
 }
+
+// A map's own keys set its threshold, which matters most when they're few. tests/rates.tests takes
+// the rate as given. Each share here has a standard deviation of under 0.2%.
+test "a range holds for 94% of seeds in the smallest maps, for a group of any size" {
+  size = each(2..=5)
+  for capacity in 1..size {
+    var hits = List.filled(size + 1, 0)
+    for seed in 0..20_000 {
+      map = spending(0, size, capacity, u64(seed))
+      for truth, edit tally in hits {
+        tally += Int(map.estimate_count((id, _) => id < truth).includes(F64(truth)))
+      }
+    }
+
+    for tally in hits { expect F64(tally) / 20_000.0 >= 0.94 }
+  }
+}
