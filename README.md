@@ -51,7 +51,7 @@ The *population* is what an ordinary Map would hold after the same calls. A map 
 
 - **Combining** makes a new map with `a`'s capacity and the lower threshold. A merge that doesn't fit lowers it further. To lose nothing, merge into an empty map that has room. Each call on two maps fails with `SeedMismatch` if their seeds differ.
 - **Sending.** `json.encode` and `bytes.encode` write a map, and their decoders read it, if they can write its keys and values. What's written includes the seed, and won't change between releases.
-- **Estimates** from n kept keys are typically off by one part in √n. A count's range holds for as few as 79% of seeds if only a handful of its keys were kept, or only a handful evicted. If a few keys hold most of a sum, the sample usually misses them, and then the sum and its standard error are both too low.
+- **Estimates** from n kept keys are typically off by one part in √n. A count is exact while the rate is 1. After that, its range holds for at least 94% of seeds, however few of its keys were kept or evicted. The worst case measured is 94.5%, for one key of two in a map with room for one, and a small group's range often holds for 98% or more. If a few keys hold most of a sum, the sample usually misses them, and then the sum and its standard error are both too low.
 - **Cost.** A key outside the sample costs one hash, about 10 ns for an Int. A Str that you pass for a Text key is copied first. Admitting or removing one takes O(log capacity) time, amortized. Memory follows the most keys that the map has held, even during a merge with a far larger one.
 
 ## Keys and seeds
@@ -88,6 +88,7 @@ The proofs are about calls that return, and don't cover every type or closure. W
 ## What's only tested
 - The hash's even spread, and its values, against a separate implementation, for keys of up to 100,000 bytes.
 - The estimates, against answers worked out by hand, including refunds, amounts that cancel out, and tiny and huge ones. Their bias and ranges are tested over a thousand seeds or more, for single maps, merges and comparisons.
+- That a count's range holds for at least 94% of seeds. The chance is worked out for groups with few keys kept or evicted, at about 1,700 rates across the whole span, and measured on maps of up to five keys.
 - The exact JSON and bytes of a map, for each kind of key (tests/formats.tests), and the refusal of a message that's cut short or lacks a field.
 - That the bytes which a call allocates are limited by the map's capacity, and that removals seldom rebuild the queue. Times are only measured, by the benchmark.
 

@@ -4,8 +4,8 @@
 
 part of samplemap
 
-// A number of keys. The true number is from `low` to `high` for about 95% of seeds, or as few as
-// 79% if only a handful of those keys were kept or evicted. All three are exact if the rate is 1.
+// A number of keys. The true number is from `low` to `high` for about 95% of seeds or more, and at
+// least 94% however few of those keys were kept or evicted. All three are exact if the rate is 1.
 pub data Count { value: F64, low: F64, high: F64 }
 
 // A sum over keys. Its standard error is 0 if the rate is 1. Otherwise it's none if the kept
@@ -112,19 +112,26 @@ fn SampleMap.count_missing_from<K, V, W: Owned>(
 
 fn rate_under(threshold: Threshold) -> F64 { F64(threshold) / F64(hash_limit) }
 
-// The range is a score interval: the sizes of population for which `kept` is within `deviations`
-// of what's expected. Unlike the value plus or minus an error, it doesn't shrink to nothing when
-// no key was kept.
+// The range allows for half a kept key more at each end (a continuity correction). Keys are kept
+// whole, so without that it would miss far too often when only a few were kept or evicted.
 fn scaled_count(kept: Size, rate: F64) -> Count {
   seen = F64(kept)
-  slack = deviations * deviations * (1.0 - rate)
-  middle = seen + slack / 2.0
-  spread = (slack * (seen + slack / 4.0)).sqrt()
+  if rate == 1.0 { return Count { value: seen, low: seen, high: seen } }
 
   // The population has at least the keys that were kept.
   Count {
     value: seen / rate,
-    low: max(seen, (middle - spread) / rate),
-    high: (middle + spread) / rate,
+    low: if kept == 0 { 0.0 } else { max(seen, score_bound(seen - 0.5, rate, -1.0)) },
+    high: score_bound(seen + 0.5, rate, 1.0),
   }
+}
+
+// The lower end (if `sign` is -1) or the upper end (if it's 1) of a score interval: the sizes of
+// population for which `seen` is within `deviations` of what's expected. Unlike the value plus or
+// minus an error, that doesn't shrink to nothing when no key was kept.
+fn score_bound(seen: F64, rate: F64, sign: F64) -> F64 {
+  slack = deviations * deviations * (1.0 - rate)
+  middle = seen + slack / 2.0
+  spread = (slack * (seen + slack / 4.0)).sqrt()
+  (middle + sign * spread) / rate
 }

@@ -24,22 +24,24 @@ test "estimates are exact until a key is evicted" {
   expect overlap.both == exactly(5.0) and overlap.similarity == 0.2
 }
 
-// A map that has kept these amounts at a rate of 3/4, so that its estimates can be worked out by
-// hand. A sum is 4/3 of the kept one, and its standard error is 2/3 of the root of their squares.
-fn three_quarters(amounts: [F64]) -> SampleMap<Int, F64> {
-  empty = Snapshot<Int, F64> { capacity: 100, seed: 7, threshold: 3 << 51, entries: Map() }
+// A map that has kept these amounts at a rate of so many quarters, so that its estimates can be
+// worked out by hand.
+fn kept_at(quarters: Int, amounts: [F64]) -> SampleMap<Int, F64> {
+  empty = Snapshot<Int, F64> { capacity: 100, seed: 7, threshold: quarters << 51, entries: Map() }
   var map = bytes.try_decode<SampleMap<Int, F64>>(bytes.encode(empty)) else panic("it's valid")
   ids = List.filled_by(100, id => id).filter(id => map.covers(id))
   for i, amount in amounts { map.put(ids[i], amount) }
   map
 }
 
-fn total_of(amounts: [F64]) -> Total { three_quarters(amounts).estimate_sum((_, amount) => amount) }
+// At a rate of 3/4, a sum is 4/3 of the kept one, and its standard error is 2/3 of the root of the
+// amounts' squares.
+fn total_of(amounts: [F64]) -> Total { kept_at(3, amounts).estimate_sum((_, amount) => amount) }
 
 fn is_near(got: F64, expected: F64) -> Bool { (got - expected).abs() <= 1e-12 * expected.abs() }
 
 test "a sum and its standard error are scaled by the rate" {
-  expect three_quarters([]).rate() == 0.75
+  expect kept_at(3, []).rate() == 0.75
   expect total_of([9.0, 12.0]) == Total { value: 28.0, standard_error: 10.0 }
   expect total_of([0.0, 0.375, 0.0]) == Total { value: 0.5, standard_error: 0.25 }
 }
@@ -73,14 +75,21 @@ test "a Decimal is added as its value, and large Ints don't overflow" {
   expect map.estimate_sum((_, _) => Int.min_value()).value == 4.0 * F64(Int.min_value())
 }
 
-// The ends of a range are the sizes n for which 30 is 1.96 standard deviations from what's
-// expected, which solve (30 - 0.75 * n)^2 = 1.96^2 * n * 0.75 * 0.25.
+// The ends of a range are the sizes n for which x, which is 29.5 or 30.5, is 1.96 standard
+// deviations from what's expected. They solve (x - 0.75 * n)^2 = 1.96^2 * n * 0.75 * 0.25.
 test "a count and its range are scaled by the rate" {
-  map = three_quarters(List.filled(30, 1.0) + List.filled(6, -1.0))
+  map = kept_at(3, List.filled(30, 1.0) + List.filled(6, -1.0))
   count = map.estimate_count((_, amount) => amount > 0.0)
   expect count.value == 40.0 and map.estimate_size().value == 48.0
-  expect is_near(count.low, 33.45477609623393) and is_near(count.high, 47.8257572370994)
+  expect is_near(count.low, 32.847760691617516) and is_near(count.high, 48.55158402378533)
   expect map.estimate_count((_, _) => true) == map.estimate_size()
+}
+
+test "a range starts at 0 if no key was kept, and never below the keys that were" {
+  nothing = kept_at(1, []).estimate_size()
+  expect nothing.value == 0.0 and nothing.low == 0.0 and is_near(nothing.high, 15.262723577019859)
+  one = kept_at(1, [1.0]).estimate_size()
+  expect one.value == 4.0 and one.low == 1.0 and is_near(one.high, 21.879418027067068)
 }
 
 test "finding nothing in a sample isn't taken for certainty" {
@@ -219,23 +228,20 @@ test "a sum with refunds is unbiased, and its standard error holds" {
   expect 185.0 < sums / 1000.0 < 215.0 and 925 <= hits <= 975
 }
 
-// Counts are whole numbers, so a range that rests on very few keys can't be right 95% of the time.
-test "a range still holds for most seeds if few keys match, or few were evicted" {
-  (size, capacity, matching) = each((400, 20, 3), (101, 100, 101))
-  var hits = 0
-  for seed in 0..1000 {
-    count = spending(0, size, capacity, u64(seed)).estimate_count((id, _) => id < matching)
-    hits += Int(count.includes(F64(matching)))
-  }
-
-  expect hits >= 820
-}
-
 // How many of the seeds 0 to 999 give a range that includes the truth.
 fn hits_of(truth: F64, count_with: fn(u64) -> Count fails SeedMismatch) -> Int {
   var hits = 0
   for seed in 0..1000 { hits += Int(count_with(u64(seed)).includes(truth)) }
   hits
+}
+
+test "a range holds if few keys match, or few were evicted" {
+  (size, capacity, matching) = each((400, 20, 3), (101, 100, 101))
+  hits = hits_of(F64(matching), seed => {
+    spending(0, size, capacity, seed).estimate_count((id, _) => id < matching)
+  })
+
+  expect hits >= 930
 }
 
 test "the range of a small group in a large population holds" {
