@@ -92,6 +92,24 @@ test "a range starts at 0 if no key was kept, and never below the keys that were
   expect one.value == 4.0 and one.low == 1.0 and is_near(one.high, 21.879418027067068)
 }
 
+// The size of a map that has seen the ids under `size`, and the sum of 1 for each, as in a report.
+fn report(size: Int, capacity: Int, places: Int) -> Text {
+  map = spending(0, size, capacity, 7)
+  count = map.estimate_size()
+  total = map.estimate_sum((_, _) => 1)
+  error = total.standard_error else panic("the amounts aren't 0")
+  [count.value, count.low, count.high, total.value, error].map(x => x.to_fixed(places)).join(" ")
+}
+
+test "a million keys are estimated from twenty" {
+  expect spending(0, 1_000_000, 20, 7).threshold == 202_550_668_829
+  expect report(1_000_000, 20, 2) == "889377.39 558313.73 1400788.19 889377.39 198868.59"
+}
+
+test "a map that has only just overflowed doesn't call its estimates exact" {
+  expect report(10_001, 10_000, 4) == "10000.5742 10000.0000 10002.5597 10000.5742 0.7578"
+}
+
 test "finding nothing in a sample isn't taken for certainty" {
   map = spending(0, 1000, 10, 7)
   count = map.estimate_count((_, _) => false)

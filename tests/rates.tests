@@ -1,6 +1,7 @@
 // Tries the estimates across the whole span of rates, from one key in 2^53 to every key.
+import random
 import ../hashing { PlacedKey }
-import ../samplemap { Count, SampleMap, Snapshot, Threshold }
+import ../samplemap { Count, SampleMap, SeedMismatch, Snapshot, Threshold }
 
 const full = 1 << 53
 
@@ -25,6 +26,81 @@ fn thresholds() -> List<Threshold> {
   }
 
   all
+}
+
+fn is_near(got: F64, expected: F64) -> Bool { (got - expected).abs() <= 1e-12 * expected.abs() }
+
+// The size n for which `seen` = n * rate - `deviations` * sqrt(n * rate * (1 - rate)). That's a
+// quadratic in sqrt(n * rate), which isn't how the package solves it.
+fn size_at(deviations: F64, seen: F64, rate: F64) -> F64 {
+  half = deviations * (1.0 - rate).sqrt() / 2.0
+  (half + (half * half + seen).sqrt()).powi(2) / rate
+}
+
+fn expect_count(count: Count, kept: Int, threshold: Threshold) {
+  seen = F64(kept)
+  rate = rate_at(threshold)
+  expect count.value == seen / rate
+  if threshold == full {
+    expect count.low == seen and count.high == seen
+  } else {
+    low = if kept == 0 { 0.0 } else { max(seen, size_at(-1.96, seen - 0.5, rate)) }
+    expect is_near(count.low, low) and is_near(count.high, size_at(1.96, seen + 0.5, rate))
+  }
+}
+
+// Checks every estimate of a map that has kept the numbers under `size`.
+fn expect_estimates(threshold: Threshold, size: Int) {
+  map = map_at(threshold, 0, size)
+  rate = rate_at(threshold)
+  expect map.rate() == rate
+  expect_count(map.estimate_size(), size, threshold)
+  expect_count(map.estimate_count((_, number) => number % 2 == 1), size / 2, threshold)
+
+  amounts = List.filled_by(size, number => number - 1)
+  squares = F64(amounts.sum(amount => amount * amount))
+  total = map.estimate_sum((_, number) => number - 1)
+  expect total.value == F64(amounts.sum()) / rate
+  if threshold == full {
+    expect total.standard_error == 0.0
+  } else if size == 0 {
+    expect total.standard_error is none
+  } else {
+    expect total.standard_error is some(error)
+      and is_near(error, (squares * (1.0 - rate)).sqrt() / rate)
+  }
+}
+
+// Checks a comparison with a map whose threshold is no lower, from each side.
+fn expect_overlap(threshold: Threshold, higher: Threshold) {
+  a = map_at(threshold, 0, 5)
+  b = map_at(higher, 2, 9)
+  for (overlap, first, second) in [(a.compare(b), 2, 4), (b.compare(a), 4, 2)] {
+    expect_count(overlap.only_first, first, threshold)
+    expect_count(overlap.both, 3, threshold)
+    expect_count(overlap.only_second, second, threshold)
+    expect overlap.similarity == 3.0 / 9.0
+  }
+}
+
+test "each kept key stands for 1 / rate keys, from the lowest rate to a rate of 1" {
+  expect_estimates(1, 0)
+  for threshold in thresholds() + [full] {
+    for size in [0, 1, 2, 7, 300] { expect_estimates(threshold, size) }
+    expect_overlap(threshold, threshold)
+    expect_overlap(threshold, full)
+  }
+}
+
+type Bits = Int where 0 <= it <= 52
+
+test "each kept key stands for 1 / rate keys at any threshold" (seed: u64, bits: Bits, size: u16) {
+  // A threshold that was drawn evenly would hardly ever be near either end.
+  var rng = random.new(seed)
+  gap = rng.below(1 << bits)
+  threshold = each(2 + gap, full - gap)
+  expect_estimates(threshold, size)
+  expect_overlap(threshold, threshold + rng.below(full - threshold + 1))
 }
 
 // The chance of a range that includes the truth, if each key is kept with a chance of `rate`.
