@@ -18,6 +18,7 @@
 9. Each key's hash depends on the seed, so that no key is sure to be kept.
 10. A count's range holds the true number for at least 94% of seeds, however few of its keys were kept or evicted.
 11. A count is exact while the rate is 1.
+12. Each kept key stands for 1 / rate keys, at any rate.
 
 ## Other rules
 - Keys with the same hash are evicted together, so a map can have fewer keys than its capacity just after an eviction.

@@ -79,16 +79,18 @@ A key's hash won't change between releases. Start with a state of 0. For each pa
 - **Size.** A map never has more keys than its capacity. Removed keys wait in a queue to be forgotten, and never outnumber the capacity, or the most keys that the map has held. That counts keys, and not bytes.
 - **Samples line up.** If a map keeps a key, so does each map with the same seed that has it in its population, unless that map's threshold is lower.
 - **Combining.** `merge`, `join`, `left_join`, `subtract` and `compare` fail exactly when the seeds differ. For each key that they cover, the first four give what the whole populations would. They use the lower threshold, and a merge goes below it only as far as it has to.
-- **Comparing.** `compare` counts exactly the keys that both maps cover, and its similarity is the share of those that both have, from 0 to 1. Scaling the counts up to the population is only tested.
+- **Comparing.** `compare` counts exactly the keys that both maps cover, and its similarity is the share of those that both have, from 0 to 1.
+- **Estimates.** The rate is the threshold over 2^53, to 15 digits, and is 1 only if the threshold is 2^53. At any rate, the value of each count or sum is that of the kept keys, divided by the rate in floating point. At a rate of 1, a count's three numbers are exact, and a sum's standard error is 0. At lower rates, ranges and standard errors are only tested.
 - **The hash** of a Text, a Str, an Int, a u32, a u64, a UUID or a pair of Texts follows the definition above, at any length. That relies on std's definitions of SipHash and of a number's or a UUID's bytes. Other pairs, and records, are only tested.
 - **Sending.** A map is rebuilt unchanged from the four fields that it writes. Once those are decoded, a map is accepted exactly when its keys fit its capacity and are under its threshold. That can't detect an entry that was dropped or altered on the way. Turning the fields into JSON or bytes and back is only tested.
 
-The proofs are about calls that return, and don't cover every type or closure. What's said of whole populations, and of rebuilding a map, is proved for Text keys with lists of events (proved.stet). `compare` is proved for a sample type that the prover supplies, and the rest for the types and closures that proved.stet, the demo and the benchmark use. That your own key adds a part is proved with your program.
+The proofs are about calls that return, and don't cover every type or closure. What's said of whole populations, and of rebuilding a map, is proved for Text keys with lists of events (proved.stet). `compare` and `estimate_count` are proved for a sample type that the prover supplies, and the rest for the types and closures that proved.stet, the demo and the benchmark use. That your own key adds a part is proved with your program.
 
 ## What's only tested
 - The hash's even spread, and its values, against a separate implementation, for keys of up to 100,000 bytes.
 - The estimates, against answers worked out by hand, including refunds, amounts that cancel out, and tiny and huge ones. Their bias and ranges are tested over a thousand seeds or more, for single maps, merges and comparisons.
-- That a count's range holds for at least 94% of seeds. The chance is worked out for groups with few keys kept or evicted, at about 1,700 rates across the whole span, and measured on maps of up to five keys.
+- Each range and standard error, against its formula, at about 1,700 rates from 2^-53 to 1 and at generated ones (tests/rates.tests).
+- That a count's range holds for at least 94% of seeds. The chance is worked out across the same span of rates, for groups with few keys kept or evicted, and measured on maps of up to five keys.
 - The exact JSON and bytes of a map, for each kind of key (tests/formats.tests), and the refusal of a message that's cut short or lacks a field.
 - That the bytes which a call allocates are limited by the map's capacity, and that removals seldom rebuild the queue. Times are only measured, by the benchmark.
 

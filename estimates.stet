@@ -22,21 +22,35 @@ const deviations = 1.96
 // The share of all keys that the map covers. It's 1 until the first eviction, and never 0.
 pub fn SampleMap.rate(self) -> F64 {
   claim 0.0 < result <= 1.0
+  claim identical(result, rate_under(@threshold))
 
   rate_under(@threshold)
 }
 
 // Estimates how many keys the population has.
-pub fn SampleMap.estimate_size(self) -> Count { scaled_count(@entries.size, @rate()) }
+pub fn SampleMap.estimate_size(self) -> Count {
+  claim identical(result, scaled_count(@entries.size, @rate()))
+
+  scaled_count(@entries.size, @rate())
+}
 
 // Estimates how many of the population's keys pass a test.
 pub fn SampleMap.estimate_count(self, matches: fn(K, V) -> Bool) -> Count {
+  claim identical(result, scaled_count(@entries.count(matches), @rate()))
+
   scaled_count(@entries.count(matches), @rate())
 }
 
 // Estimates the sum of an amount over the population. If a few keys hold most of the sum, a sample
 // usually misses them, and then both the value and its standard error are too low.
 pub fn SampleMap.estimate_sum<K, V, N: Number>(self, amount_of: fn(K, V) -> N) -> Total {
+  spec kept_sum = @entries.map((key, value) => F64(amount_of(key, value))).sum()
+  claim if @rate() == 1.0 {
+    identical(result.value, kept_sum) and result.standard_error == 0.0
+  } else {
+    identical(result.value, kept_sum / @rate())
+  }
+
   var sum = 0.0, sum_of_squares = 0.0, root_of_extremes = 0.0
   for key, value in @entries {
     amount = F64(amount_of(key, value))
@@ -110,11 +124,22 @@ fn SampleMap.count_missing_from<K, V, W: Owned>(
   @entries.count((key, _) => hash_of(key, @seed) < threshold and not other.entries.has(key))
 }
 
-fn rate_under(threshold: Threshold) -> F64 { F64(threshold) / F64(hash_limit) }
+fn rate_under(threshold: Threshold) -> F64 {
+  claim (result * F64(hash_limit) - F64(threshold)).abs() <= 1e-15 * F64(threshold)
+  claim (result == 1.0) == (threshold == hash_limit)
+
+  F64(threshold) / F64(hash_limit)
+}
 
 // The range allows for half a kept key more at each end (a continuity correction). Keys are kept
 // whole, so without that it would miss far too often when only a few were kept or evicted.
 fn scaled_count(kept: Size, rate: F64) -> Count {
+  claim if rate == 1.0 {
+    result.value == F64(kept) and result.low == F64(kept) and result.high == F64(kept)
+  } else {
+    identical(result.value, F64(kept) / rate)
+  }
+
   seen = F64(kept)
   if rate == 1.0 { return Count { value: seen, low: seen, high: seen } }
 
