@@ -44,14 +44,16 @@ The *population* is what an ordinary Map would hold after the same calls. A map 
 | `entries`, `capacity`, `seed`, `threshold` | Fields that you can read. `entries` is a Map of the kept keys. |
 | `a.merge(b, combine)` | The keys of either map. `combine` gets the two values of a key that's in both. |
 | `a.join(b)`, `a.left_join(b)` | The keys of both maps, or of `a`, each with a pair of values. |
-| `a.subtract(b)` | The keys of `a` that `b`'s population lacks. |
+| `a.subtract(b)` | The keys of `a` that `b`'s population lacks, with their values unchanged. |
 | `estimate_size()`, `estimate_count(matches)` | A count for the population, with a 95% range from `low` to `high`. |
-| `estimate_sum(amount_of)` | A sum over the population, with its standard error. |
+| `estimate_sum(amount_of)` | A sum over the population, in floating point, with its standard error. |
 | `a.compare(b)` | Counts of the keys in each population alone and in both, and their Jaccard similarity. |
 
-- **Combining** makes a new map with `a`'s capacity and the lower threshold. A merge that doesn't fit lowers it further. To lose nothing, merge into an empty map that has room. Each call on two maps fails with `SeedMismatch` if their seeds differ.
-- **Sending.** `json.encode` and `bytes.encode` write a map, and their decoders read it, if they can write its keys and values. What's written includes the seed, and won't change between releases.
-- **Estimates** from n kept keys are typically off by one part in √n. A count is exact while the rate is 1. After that, its range holds for at least 94% of seeds, however few of its keys were kept or evicted. The worst case measured is 94.5%, for one key of two in a map with room for one, and a small group's range often holds for 98% or more. If a few keys hold most of a sum, the sample usually misses them, and then the sum and its standard error are both too low.
+- **Combining** makes a new map with `a`'s capacity and the lower threshold. A merge that doesn't fit goes below that threshold, only as far as it must. To lose nothing, merge into an empty map that has room. Each call on two maps fails with `SeedMismatch` if their seeds differ.
+- **Subtracting** takes away keys, not amounts. For a difference of amounts, use `left_join` and subtract in each pair.
+- **Sending.** `json.encode` and `bytes.encode` write a map, and their decoders read it, if they can write its keys and values. What's written includes the seed, and won't change between releases. It has no checksum, so your transport has to protect it. A message that has lost an entry can still be accepted, and the map then calls that key absent.
+- **Estimates** from n kept keys are typically off by one part in √n. A count is exact while the rate is 1. After that, its range holds for at least 94% of seeds, however few of its keys were kept or evicted. The worst case measured is 94.5%, for one key of two in a map with room for one, and a small group's range often holds for 98% or more.
+- **Sums** are estimates in floating point, and may round even at a rate of 1, where ten amounts of 0.10 come to 0.9999999999999999 with a standard error of 0. For an exact total of the kept keys, add up `entries` yourself. If a few keys hold most of a sum, the sample usually misses them, and then the sum and its standard error are both too low.
 - **Cost.** A key outside the sample costs one hash, about 10 ns for an Int. A Str that you pass for a Text key is copied first. Admitting or removing one takes O(log capacity) time, amortized. Memory follows the most keys that the map has held, even during a merge with a far larger one.
 
 ## Keys and seeds
@@ -66,6 +68,8 @@ Account is SampleKey {
   fn add_to(self, hasher: Hasher) -> Hasher { hasher.add(@region).add(@number) }
 }
 ```
+
+Keys that differ only in a field that you leave out are kept or evicted together, which makes ranges and standard errors too small.
 
 Each key has to add at least one part, so begin a list with its size, and a variant or an optional with a number for its case. A key that added nothing would be kept under every seed, and inflate your estimates. So `stet prove` and `stet release` refuse an `add_to` unless they can prove that its result's `has_part` is true.
 

@@ -42,7 +42,8 @@ pub fn SampleMap.estimate_count(self, matches: fn(K, V) -> Bool) -> Count {
 }
 
 // Estimates the sum of an amount over the population. If a few keys hold most of the sum, a sample
-// usually misses them, and then both the value and its standard error are too low.
+// usually misses them, and then both the value and its standard error are too low. It adds in
+// floating point, so it may round even at a rate of 1. For an exact total, add up `entries`.
 pub fn SampleMap.estimate_sum<K, V, N: Number>(self, amount_of: fn(K, V) -> N) -> Total {
   spec kept_sum = @entries.map((key, value) => F64(amount_of(key, value))).sum()
   claim if @rate() == 1.0 {
