@@ -7,22 +7,25 @@ None.
 1. A kept key has never missed an update.
 2. The threshold never rises, even after removals.
 3. A key is only called absent if it really is. If the map can't know, it says that the key is outside the sample.
-4. A map never holds more keys than its capacity, and gives up a key only to make room, largest hash first.
+4. A map never holds more keys than its capacity, named ones included. Each name reserves a place, and the ordinary keys share the rest, of which there's at least one. A map gives up an ordinary key only to make room among those, largest hash first.
 5. Maps with the same seed give a key the same hash, in every process and every release.
-6. Combining maps uses the lowest threshold, and its result is exact for every key that it covers. A merge that doesn't fit goes below that threshold, only as far as it must.
+6. Combining maps uses the lowest threshold, and names just the keys that both maps name. Its result is exact for every key that it covers. A merge whose ordinary keys don't fit their places goes below that threshold, only as far as it must.
 7. Maps with different seeds are never combined.
-8. A map's JSON and bytes never change, since other builds read them.
-9. Each key's hash depends on the seed, so that no key is sure to be kept.
+8. A map's JSON and bytes never change, since other builds read them. A map with no names is written as it was before there were names, and a release from then refuses a map that has any.
+9. Each key's hash depends on the seed, so that no ordinary key is sure to be kept.
 10. A count's range holds the true number for at least 94% of seeds, however few of its keys were kept or evicted.
 11. A count is exact while the rate is 1.
-12. Each kept key stands for 1 / rate keys, at any rate.
+12. Each kept ordinary key stands for 1 / rate keys, at any rate.
+13. A named key is never outside the sample, never misses an update, and counts as itself alone in every estimate.
+14. A map with no names gives the answers that it did before there were names, at the same speed.
 
 ## Other rules
-- Keys with the same hash are evicted together, so a map can have fewer keys than its capacity just after an eviction.
+- Ordinary keys with the same hash are evicted together, so a map can have fewer keys than its capacity just after an eviction.
 - A key that's removed and then updated starts a new history.
 - A merge treats its maps as separate streams of events. Merging the same map in twice counts it twice, and a key that's removed from one map still comes from the other.
 - Subtracting takes away keys, not amounts.
+- A map's names never change. A combination with a map that has none, even an empty one, names nothing.
 - A message has no checksum, since its format can't change. The transport has to protect it.
-- While the rate is under 1, a count's range is a 95% score interval that allows for half a kept key more at each end. `low` is never below the number of keys that were kept, and is 0 if none was.
-- A sum is an estimate in floating point, and may round even at a rate of 1, as it does with cents or above 2^53. For an exact total, add up the entries. It's infinite if the running total overflows an F64.
-- `estimate_sum`'s standard error is 0 at a rate of 1. Otherwise it's none only if every kept amount is 0, and not if they merely cancel out.
+- While the rate is under 1, a count's range is the named keys that match, plus a 95% score interval for the ordinary ones that allows for half a kept key more at each end. `low` is never below the number of keys that were kept, and is 0 if none was.
+- A sum is an estimate in floating point, and may round even at a rate of 1, as it does with cents or above 2^53. For an exact total, add up the entries. It's infinite if the running total of the named or the ordinary keys overflows an F64, and NaN if the two overflow in opposite directions.
+- `estimate_sum`'s standard error is 0 at a rate of 1. Otherwise it's none only if every kept ordinary key's amount is 0, and not if they merely cancel out.
