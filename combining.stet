@@ -47,7 +47,7 @@ pub fn SampleMap.merge<K, V: Owned + Copy>(
 
   // The other map may be far larger, so its keys come in one at a time, as they would by `put`.
   spec own = entries
-  var merged = map_of(entries, @capacity, @seed, threshold)
+  var merged = map_of(entries, Set(), @capacity, @seed, threshold)
   for key, value in other.entries {
     invariant merged.seed == @seed and merged.capacity == @capacity
     invariant merged.threshold <= threshold and merged.queue.size <= merged.entries.size
@@ -98,7 +98,7 @@ pub fn SampleMap.join<K, V: Owned + Copy, W: Owned + Copy>(
 
   threshold = @shared_threshold(other)
   entries = @paired(other, threshold, (ours, theirs) => some((ours, copy try theirs)))
-  map_of(entries, @capacity, @seed, threshold)
+  map_of(entries, Set(), @capacity, @seed, threshold)
 }
 
 // Returns this map's keys, each with its value in both maps. A none means that the other
@@ -123,7 +123,7 @@ pub fn SampleMap.left_join<K, V: Owned + Copy, W: Owned + Copy>(
 
   threshold = @shared_threshold(other)
   entries: Map<K, (V, W?)> = @paired(other, threshold, (ours, theirs) => some((ours, theirs)))
-  map_of(entries, @capacity, @seed, threshold)
+  map_of(entries, Set(), @capacity, @seed, threshold)
 }
 
 // Returns this map's keys that the other population lacks, with their values.
@@ -145,7 +145,7 @@ pub fn SampleMap.subtract<K, V: Owned + Copy, W: Owned>(
   threshold = @shared_threshold(other)
   entries =
     @paired(other, threshold, (ours, theirs) => if theirs is none { some(ours) } else { none })
-  map_of(entries, @capacity, @seed, threshold)
+  map_of(entries, Set(), @capacity, @seed, threshold)
 }
 
 fn SampleMap.shared_threshold<K, V, W: Owned>(self, other: SampleMap<K, W>) -> Threshold
@@ -181,20 +181,22 @@ fn SampleMap.paired<K, V, W: Owned, R: Owned>(
   entries
 }
 
-// Makes a map of entries that fit its capacity, and are all under its threshold.
+// Makes a map of entries whose ordinary keys fit their places, and are all under its threshold.
 fn map_of<K: Key + Copy + Owned + SampleKey, V: Owned>(
   take entries: Map<K, V>,
+  take names: Set<K>,
   capacity: Capacity,
   seed: u64,
   threshold: Threshold,
 ) -> SampleMap<K, V> {
-  proved require entries.size <= capacity and all_under(entries, seed, threshold)
+  proved require fits(entries, names, capacity) and all_under(entries, names, seed, threshold)
   claim result.capacity == capacity and result.seed == seed and result.threshold == threshold
-  claim result.queue.size <= result.entries.size
-  claim identical(result.entries, old entries)
+  claim result.leftovers() <= 0
+  claim identical(result.entries, old entries) and identical(result.names, old names)
 
-  queue = queue_of(entries, seed)
-  SampleMap { capacity, seed, threshold, entries, queue }
+  named_size = count_named(entries, names)
+  queue = queue_of(entries, names, seed)
+  SampleMap { capacity, seed, threshold, names, entries, named_size, queue }
 }
 
 // Whether this map has the first one's seed and capacity, and the lower of the two thresholds.
@@ -215,6 +217,6 @@ spec fn count_of_union<K: Key + SampleKey, V>(
   seed: u64,
   limit: Int,
 ) -> Int {
-  count_up_to(first, seed, limit)
+  count_up_to(first, Set(), seed, limit)
     + second.count((key, _) => hash_of(key, seed) <= limit and not first.has(key))
 }

@@ -2,7 +2,8 @@
 // same keys and can still be joined and compared.
 //
 // A map stands for a *population*, which is what an ordinary Map would hold after the same calls.
-// It *covers* the keys whose hashes are under its threshold, and for those it's exactly that Map.
+// It *covers* the keys that it *names*, and the *ordinary* keys whose hashes are under its
+// threshold. For those it's exactly that Map.
 
 pub module
 
@@ -24,30 +25,45 @@ pub type Threshold = Int where 0 < it <= hash_limit
 // that it isn't in the sample, so the map can't tell.
 pub type Lookup<V> = kept(V) | absent | outside
 
+// Each name reserves a place, and a map needs at least one more for its ordinary keys.
+pub data TooManyNames {}
+
+TooManyNames is Shown {
+  fn text(self) -> LogLine { "the names leave no place for an ordinary key" }
+}
+
 pub type SampleMap<K: Key + Copy + Owned + SampleKey, V: Owned> {
   pub readonly capacity: Capacity,
   pub readonly seed: u64,
   pub readonly threshold: Threshold,
 
-  // The kept keys and their values, in no particular order.
+  // The keys that are covered whatever their hashes, whether they're present or not.
+  pub readonly names: Set<K>,
+
+  // The kept keys, named and ordinary, and their values, in no particular order.
   pub readonly entries: Map<K, V>,
 
-  // Has every kept key, with the largest hash on top. A removed key stays here until it reaches the
-  // top or the queue is rebuilt.
+  // How many of the entries are named.
+  named_size: Size,
+
+  // Has every kept ordinary key, with the largest hash on top. A removed key stays here until it
+  // reaches the top or the queue is rebuilt.
   queue: Heap<Queued<K>>,
 }
   claim @entries.size <= @capacity
-  claim all_under(@entries, @seed, @threshold)
-  claim is_queue_for(@queue, @entries, @seed, @threshold)
+  claim @named_size == @entries.count((key, _) => @names.has(key))
+  claim fits(@entries, @names, @capacity)
+  claim all_under(@entries, @names, @seed, @threshold)
+  claim is_queue_for(@queue, @entries, @names, @seed, @threshold)
   claim every method {
     @threshold <= old @threshold and @seed == old @seed and @capacity == old @capacity
   }
 
+  claim every method { identical(@names, old @names) }
+
   // The queue's leftovers from removals never outnumber the capacity, or the most keys ever kept.
-  claim @queue.size - @entries.size <= @capacity
-  claim every method {
-    @queue.size - @entries.size <= max(old @queue.size - old @entries.size, @entries.size)
-  }
+  claim @leftovers() <= @capacity
+  claim every method { @leftovers() <= max((old self).leftovers(), @entries.size) }
 
 type Queued<K> { hash: Hash, key: K }
 
@@ -55,13 +71,36 @@ type Queued<K> { hash: Hash, key: K }
 // combined.
 pub fn SampleMap.new(capacity: Capacity, seed: u64) -> SampleMap<K, V> {
   claim result.capacity == capacity and result.seed == seed and result.entries.is_empty()
+  claim result.names.is_empty()
   claim every key: K { result.covers(key) }
 
-  SampleMap { capacity, seed, threshold: hash_limit, entries: Map(), queue: Heap() }
+  map_of(Map(), Set(), capacity, seed, hash_limit)
 }
 
-// Whether the key's hash is under the threshold. Once that's false, it stays false.
-pub fn SampleMap.covers(self, key: K) -> Bool { hash_of(key, @seed) < @threshold }
+// Returns an empty map that always covers the keys in `names`, and reserves a place for each. Order
+// and repeats don't matter. Choose them without regard to their hashes, or estimates are biased.
+pub fn SampleMap.with_names(capacity: Capacity, seed: u64, names: [K]) -> SampleMap<K, V>
+    fails TooManyNames {
+  claim fails == (Set.of(names).size >= capacity)
+  claim if succeeds {
+    result.capacity == capacity and result.seed == seed and result.entries.is_empty()
+  }
+
+  claim if succeeds {
+    result.threshold == hash_limit and every key: K { result.names.has(key) == names.has(key) }
+  }
+
+  distinct_names = Set.of(names)
+  if distinct_names.size >= capacity { fail TooManyNames {} }
+  map_of(Map(), distinct_names, capacity, seed, hash_limit)
+}
+
+// Whether the key is named, or its hash is under the threshold. Once that's false, it stays false.
+pub fn SampleMap.covers(self, key: K) -> Bool {
+  claim result == (@names.has(key) or hash_of(key, @seed) < @threshold)
+
+  hash_of(key, @seed) < @threshold or is_named(key, @names)
+}
 
 pub fn SampleMap.get(self, key: K) -> Lookup<read V> {
   from self
@@ -83,7 +122,7 @@ pub fn SampleMap.put(edit self, key: K, take value: V) -> ignorable Bool {
   claim @only_made_room(old self, key)
 
   hash = hash_of(key, @seed)
-  if hash >= @threshold { return false }
+  if hash >= @threshold and not is_named(key, @names) { return false }
 
   if edit @entries.get(key) is some(kept) {
     kept = value
@@ -102,7 +141,7 @@ pub fn SampleMap.update(edit self, key: K, take start: V, change: fn(edit V)) ->
   claim @only_made_room(old self, key)
 
   hash = hash_of(key, @seed)
-  if hash >= @threshold { return false }
+  if hash >= @threshold and not is_named(key, @names) { return false }
 
   if not @entries.has(key) and not @admit(key, hash, start) { return false }
   edit value = @entries.get(key) else panic("the key was already kept, or was just admitted")
@@ -124,7 +163,8 @@ pub fn SampleMap.remove(edit self, key: K) -> ignorable Lookup<V> {
 
   if not @covers(key) { return :outside }
   value = @entries.swap_remove(key) else return :absent
-  tidy(edit @queue, @entries, @seed)
+  if is_named(key, @names) { @named_size -= 1 }
+  tidy(edit @queue, @entries, @names, @named_size, @seed)
   :kept(value)
 }
 
@@ -135,82 +175,113 @@ pub fn SampleMap.retain(edit self, keep: fn(K, V) -> Bool) {
   claim every key, value in @entries { identical((old @entries).get(key), some(value)) }
 
   @entries.retain(keep)
-  tidy(edit @queue, @entries, @seed)
+  @named_size = count_named(@entries, @names)
+  tidy(edit @queue, @entries, @names, @named_size, @seed)
 }
 
 // Adds a covered key that's absent. Returns false if that key is the one evicted to make room.
 fn SampleMap.admit(edit self, key: K, hash: Hash, take value: V) -> Bool {
-  proved require hash == hash_of(key, @seed) and hash < @threshold and not @entries.has(key)
+  proved require hash == hash_of(key, @seed) and @covers(key) and not @entries.has(key)
   claim result == @covers(key)
   claim if result { identical(@entries.get(key), some(old value)) }
   claim @keeps_others_of(old self, key)
   claim @only_made_room(old self, key)
-  claim @queue.size - @entries.size <= old @queue.size - old @entries.size
+  claim @leftovers() <= (old self).leftovers()
 
   @entries[key] = value
+  if is_named(key, @names) {
+    @named_size += 1
+    return true
+  }
+
+  // The place of a named key that's absent stays reserved.
+  room = @capacity - (@names.size - @named_size)
   @queue.push(Queued { hash, key }, leaves_before)
-  evict(edit @entries, edit @queue, edit @threshold, @capacity, proof_only(@seed))
+  evict(edit @entries, edit @queue, edit @threshold, room, proof_only(@names), proof_only(@seed))
   hash < @threshold
 }
 
-// Rebuilds the queue once it's mostly removed keys, which keeps it within twice the capacity.
+// Rebuilds the queue once its removed keys outnumber the entries, which keeps it within twice the
+// capacity. A rebuild visits the named entries too, so doing it any sooner would be slow.
 fn tidy<K: Key + Copy + Owned + SampleKey, V>(
   edit queue: Heap<Queued<K>>,
   entries: Map<K, V>,
+  names: Set<K>,
+  named_size: Size,
   seed: u64,
 ) {
-  if queue.size > 2 * entries.size { queue = queue_of(entries, seed) }
+  leftovers = queue.size - (entries.size - named_size)
+  if leftovers > entries.size { queue = queue_of(entries, names, seed) }
 }
 
-fn queue_of<K: Key + Copy + SampleKey, V>(entries: Map<K, V>, seed: u64) -> Heap<Queued<K>> {
-  claim result.size == entries.size
+fn queue_of<K: Key + Copy + SampleKey, V>(
+  entries: Map<K, V>,
+  names: Set<K>,
+  seed: u64,
+) -> Heap<Queued<K>> {
+  claim result.size == count_ordinary(entries, names)
   claim every threshold: Threshold {
-    if all_under(entries, seed, threshold) { is_queue_for(result, entries, seed, threshold) }
+    if all_under(entries, names, seed, threshold) {
+      is_queue_for(result, entries, names, seed, threshold)
+    }
   }
 
-  Heap.of(entries.map((key, _) => Queued { hash: hash_of(key, seed), key }), leaves_before)
+  var items = List<Queued<K>>()
+  items.reserve(entries.size)
+  for key, _ in entries {
+    if not is_named(key, names) { items.push(Queued { hash: hash_of(key, seed), key }) }
+  }
+
+  Heap.of(items, leaves_before)
 }
 
-// Evicts keys until the rest fit, and lowers the threshold so that they can never come back.
+// Evicts ordinary keys until no more than `room` entries are left, and lowers the threshold so that
+// they can never come back.
 fn evict<K: Key + Owned + SampleKey, V>(
   edit entries: Map<K, V>,
   edit queue: Heap<Queued<K>>,
   edit threshold: Threshold,
-  capacity: Capacity,
+  room: Int,
+  names: ProofOnly<Set<K>>,
   seed: ProofOnly<u64>,
 ) {
-  proved require all_under(entries, seed, threshold)
-    and is_queue_for(queue, entries, seed, threshold)
-  claim entries.size <= capacity and threshold <= old threshold
-  claim is_queue_for(queue, entries, seed, threshold)
+  spec named = (old entries).count((key, _) => names.has(key))
+  proved require all_under(entries, names, seed, threshold)
+    and is_queue_for(queue, entries, names, seed, threshold)
+  proved require entries.count((key, _) => names.has(key)) < room
+  claim entries.size <= room and threshold <= old threshold
+  claim entries.count((key, _) => names.has(key)) == named
+  claim is_queue_for(queue, entries, names, seed, threshold)
   claim queue.size - entries.size <= old queue.size - old entries.size
   claim every key: K {
     identical(
       entries.get(key),
-      if hash_of(key, seed) < threshold { (old entries).get(key) } else { none },
+      if names.has(key) or hash_of(key, seed) < threshold { (old entries).get(key) } else { none },
     )
   }
 
   // The keys wouldn't have fitted under any higher threshold.
-  claim threshold == old threshold or count_up_to(old entries, seed, threshold) > capacity
+  claim threshold == old threshold
+    or named + count_up_to(old entries, names, seed, threshold) > room
 
   // Keys with the same hash have to leave together, since no threshold can separate them.
-  while queue.peek() is some(top) and (entries.size > capacity or top.hash >= threshold) {
-    invariant is_queue_for(queue, entries, seed, threshold + 1)
+  while queue.peek() is some(top) and (entries.size > room or top.hash >= threshold) {
+    invariant is_queue_for(queue, entries, names, seed, threshold + 1)
+    invariant entries.count((key, _) => names.has(key)) == named
     invariant every key: K {
-      if entries.has(key) or hash_of(key, seed) < threshold {
+      if entries.has(key) or names.has(key) or hash_of(key, seed) < threshold {
         identical(entries.get(key), (old entries).get(key))
       }
     }
 
     // Keys only leave, so if too many remain up to some hash, there were too many at the start.
     invariant every limit: Hash {
-      count_up_to(entries, seed, limit) <= count_up_to(old entries, seed, limit)
+      count_up_to(entries, names, seed, limit) <= count_up_to(old entries, names, seed, limit)
     }
 
     proof heap_root_is_minimum(queue.items(), leaves_before)
-    prove all_under(entries, seed, top.hash + 1)
-    prove count_up_to(entries, seed, top.hash) == entries.size
+    prove all_under(entries, names, seed, top.hash + 1)
+    prove count_up_to(entries, names, seed, top.hash) == count_ordinary(entries, names)
     if entries.swap_remove(top.key) is not none { threshold = top.hash }
     _ = queue.pop(leaves_before)
   }
@@ -218,30 +289,64 @@ fn evict<K: Key + Owned + SampleKey, V>(
 
 fn leaves_before<K>(a: Queued<K>, b: Queued<K>) -> Bool { a.hash > b.hash }
 
+// Most maps have no names, and this saves them a lookup.
+fn is_named<K: Key>(key: K, names: Set<K>) -> Bool { not names.is_empty() and names.has(key) }
+
+fn count_named<K: Key, V>(entries: Map<K, V>, names: Set<K>) -> Size {
+  claim result == entries.count((key, _) => names.has(key))
+
+  if names.is_empty() { 0 } else { entries.count((key, _) => names.has(key)) }
+}
+
 // The claims are written in terms of these definitions, which are never compiled.
 
-spec fn all_under<K: Key + SampleKey, V>(entries: Map<K, V>, seed: u64, threshold: Int) -> Bool {
-  every key, _ in entries { hash_of(key, seed) < threshold }
+spec fn count_ordinary<K: Key, V>(entries: Map<K, V>, names: Set<K>) -> Int {
+  entries.count((key, _) => not names.has(key))
+}
+
+// Whether the names leave a place, and the ordinary keys fit the places that are left.
+spec fn fits<K: Key, V>(entries: Map<K, V>, names: Set<K>, capacity: Int) -> Bool {
+  names.size < capacity and count_ordinary(entries, names) <= capacity - names.size
+}
+
+// Whether each ordinary key's hash is under the threshold.
+spec fn all_under<K: Key + SampleKey, V>(
+  entries: Map<K, V>,
+  names: Set<K>,
+  seed: u64,
+  threshold: Int,
+) -> Bool {
+  every key, _ in entries { names.has(key) or hash_of(key, seed) < threshold }
 }
 
 spec fn is_queue_for<K: Key + SampleKey, V>(
   queue: Heap<Queued<K>>,
   entries: Map<K, V>,
+  names: Set<K>,
   seed: u64,
   threshold: Int,
 ) -> Bool {
   is_heap(queue.items(), leaves_before)
     and (every item in queue.items() {
-      item.hash == hash_of(item.key, seed) and item.hash < threshold
+      item.hash == hash_of(item.key, seed) and item.hash < threshold and not names.has(item.key)
     })
     and every key, _ in entries {
-      any item in queue.items() { item.key == key }
+      names.has(key) or any item in queue.items() { item.key == key }
     }
 }
 
-spec fn count_up_to<K: Key + SampleKey, V>(entries: Map<K, V>, seed: u64, limit: Int) -> Int {
-  entries.count((key, _) => hash_of(key, seed) <= limit)
+// How many ordinary keys have a hash up to the limit.
+spec fn count_up_to<K: Key + SampleKey, V>(
+  entries: Map<K, V>,
+  names: Set<K>,
+  seed: u64,
+  limit: Int,
+) -> Int {
+  entries.count((key, _) => not names.has(key) and hash_of(key, seed) <= limit)
 }
+
+// How many removed keys are still in the queue.
+spec fn SampleMap.leftovers(self) -> Int { @queue.size - (@entries.size - @named_size) }
 
 // Whether each other key that's still covered has the value that it had before, or is still absent.
 pub spec fn SampleMap.keeps_others_of(self, before: SampleMap<K, V>, key: K) -> Bool {
@@ -250,11 +355,13 @@ pub spec fn SampleMap.keeps_others_of(self, before: SampleMap<K, V>, key: K) -> 
   }
 }
 
-// The threshold only moves when a new key arrives at a full map, and then only to the largest hash.
+// The threshold only moves when a new ordinary key finds the ordinary places full, and then only to
+// the largest hash.
 pub spec fn SampleMap.only_made_room(self, before: SampleMap<K, V>, key: K) -> Bool {
   @threshold == before.threshold
-    or (before.entries.size == @capacity
+    or (count_ordinary(before.entries, @names) == @capacity - @names.size
       and not before.entries.has(key)
+      and not @names.has(key)
       and hash_of(key, @seed) <= @threshold
-      and all_under(before.entries, @seed, @threshold + 1))
+      and all_under(before.entries, @names, @seed, @threshold + 1))
 }

@@ -110,3 +110,20 @@ test "emptying a map rebuilds its queue with fewer keys in all than it had" {
 
   expect rebuilt < 1000 and map.queue.is_empty()
 }
+
+// A rebuild visits every entry, so one for each removal would take 100,000 steps.
+test "a turnover of ordinary keys seldom rebuilds the queue of a map with many names" {
+  names = List.filled_by(100_000, i => -1 - i)
+  var map = SampleMap<Int, Int>.with_names(100_002, 7, names), rebuilds = 0
+  for name in names { map.put(name, 1) }
+  expect map.queue.is_empty()
+  for id in 0..250_000 {
+    map.put(id, 1)
+    before = map.queue.size
+    map.remove(id - 1)
+    rebuilds += Int(map.queue.size != before)
+    expect rebuilds <= 2 and map.queue.size - 1 <= map.capacity
+  }
+
+  expect map.threshold == 1 << 53
+}

@@ -34,7 +34,7 @@ fn restored<K: Key + Copy + Owned + SampleKey, V: Owned>(
   spec saved = old snapshot
   claim (result is not none)
     == (saved.entries.size <= saved.capacity
-      and all_under(saved.entries, saved.seed, saved.threshold))
+      and all_under(saved.entries, Set(), saved.seed, saved.threshold))
   claim if result is some(map) {
     map.capacity == saved.capacity
       and map.seed == saved.seed
@@ -47,5 +47,5 @@ fn restored<K: Key + Copy + Owned + SampleKey, V: Owned>(
     return none
   }
 
-  map_of(entries, capacity, seed, threshold)
+  map_of(entries, Set(), capacity, seed, threshold)
 }

@@ -12,7 +12,7 @@ proof fn union_has_more<K: Key + Copy + SampleKey, V>(
 ) {
   require every key, _ in kept { first.has(key) or second.has(key) }
   require second.has(extra) and not kept.has(extra)
-  require all_under(kept, seed, limit + 1) and hash_of(extra, seed) <= limit
+  require all_under(kept, Set(), seed, limit + 1) and hash_of(extra, seed) <= limit
   claim count_of_union(first, second, seed, limit) > kept.size
 
   counted = kept.keys() + [extra]

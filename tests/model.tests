@@ -26,22 +26,41 @@ type Step = put(Id, u8) | append(Id, u8) | remove(Id) | drop_histories_of_size(R
 data Model {
   capacity: Int,
   seed: u64,
+  names: Set<Id>,
   threshold: Int = 1 << 53,
   population: Map<Id, History> = Map(),
 }
 
-// The threshold is the lowest that the first hash beyond the capacity has ever been.
+// The threshold is the lowest that the first ordinary hash beyond the ordinary places has ever
+// been.
 fn Model.settle(edit self) {
-  hashes = @population.map((id, _) => hash_of(id, @seed)).sorted()
-  if hashes.get(@capacity) is some(hash) { @threshold = min(@threshold, hash) }
+  ordinary = @population.keys().filter(id => not @names.has(id))
+  hashes = ordinary.map(id => hash_of(id, @seed)).sorted()
+  if hashes.get(@capacity - @names.size) is some(hash) { @threshold = min(@threshold, hash) }
 }
 
-fn Model.covers(self, id: Id) -> Bool { hash_of(id, @seed) < @threshold }
+fn Model.covers(self, id: Id) -> Bool { @names.has(id) or hash_of(id, @seed) < @threshold }
+
+// A map, and the model that has taken the same steps.
+data Side { map: SampleMap<Id, History>, model: Model }
+
+// An empty map with these names, and so many places for ordinary keys.
+fn new_side(places: Room, seed: u64, names: [Id]) -> Side {
+  capacity = places + Set.of(names).size
+  map = if names.is_empty() {
+    SampleMap<Id, History>.new(capacity, seed)
+  } else {
+    SampleMap<Id, History>.with_names(capacity, seed, names)
+  }
+
+  Side { map, model: Model { capacity, seed, names: Set.of(names) } }
+}
 
 fn expect_same(map: SampleMap<Id, History>, model: Model) {
   expect map.threshold == model.threshold
     and map.capacity == model.capacity
     and map.seed == model.seed
+    and map.names == model.names
   expect map.entries == model.population.filter((id, _) => model.covers(id))
   expect map.entries.size <= model.capacity
   for id in all_ids() {
@@ -80,17 +99,26 @@ fn take_step(edit map: SampleMap<Id, History>, edit model: Model, step: Step) {
   }
 }
 
-test "a map agrees with its whole population" (capacity: Room, seed: u64, steps: List<Step>) {
-  var map = SampleMap<Id, History>.new(capacity, seed), model = Model { capacity, seed }
+test "a map agrees with its whole population" (
+  places: Room,
+  seed: u64,
+  names: List<Id>,
+  steps: List<Step>,
+) {
+  var side = new_side(places, seed, names[..each(0, names.size)])
   for step in steps {
-    take_step(edit map, edit model, step)
-    expect_same(map, model)
+    take_step(edit side.map, edit side.model, step)
+    expect_same(side.map, side.model)
   }
 }
 
 // Generated lists are short, and seldom get as far as a queue that's full of removed keys.
-test "a map agrees with its population through a long turnover" (capacity: Room, seed: u64) {
-  var map = SampleMap<Id, History>.new(capacity, seed), model = Model { capacity, seed }
+test "a map agrees with its population through a long turnover" (
+  places: Room,
+  seed: u64,
+  names: List<Id>,
+) {
+  var side = new_side(places, seed, names[..each(0, names.size)])
   var rng = random.new(seed)
   ids = all_ids()
   for round in 0..200 {
@@ -98,18 +126,16 @@ test "a map agrees with its population through a long turnover" (capacity: Room,
 
     // The population grows slowly, so that evictions come between removals.
     is_removal = rng.below(200) >= round
-    take_step(edit map, edit model, if is_removal { :remove(id) } else { :append(id, u8(round)) })
-    expect_same(map, model)
+    step: Step = if is_removal { :remove(id) } else { :append(id, u8(round)) }
+    take_step(edit side.map, edit side.model, step)
+    expect_same(side.map, side.model)
   }
 }
 
-// A map, and the model that has taken the same steps.
-data Side { map: SampleMap<Id, History>, model: Model }
-
 fn side_after(steps: [Step], capacity: Room, seed: u64) -> Side {
-  var map = SampleMap<Id, History>.new(capacity, seed), model = Model { capacity, seed }
-  for step in steps { take_step(edit map, edit model, step) }
-  Side { map, model }
+  var side = new_side(capacity, seed, [])
+  for step in steps { take_step(edit side.map, edit side.model, step) }
+  side
 }
 
 data Script { capacity: Room, steps: List<Step> }

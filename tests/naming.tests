@@ -1,0 +1,58 @@
+// Maps that name some keys. With seed 7, the keys 0 to 11 are in this order, from the lowest hash
+// to the highest: 10, 0, 9, 7, 8, 3, 5, 1, 11, 4, 2, 6.
+import ../samplemap { SampleMap, TooManyNames }
+
+type Amounts = SampleMap<Int, Int>
+
+// The hashes of 8 and 7.
+const threshold_of_a = 4_946_487_344_322_113
+const lowered_threshold = 2_771_575_740_111_101
+
+fn map_a() -> Amounts {
+  var map = Amounts.with_names(5, 7, [6, 2, 6])
+  for key in 0..10 { map.put(key, 10 * (key + 1)) }
+  map
+}
+
+fn kept<V: Owned>(map: SampleMap<Int, V>) -> List<Int> { map.entries.keys().sorted() }
+
+test "a named key is absent until it's set, and is then kept whatever its hash" {
+  empty = Amounts.with_names(5, 7, [6, 2, 6])
+  expect empty.names == Set.of([2, 6]) and empty.get(6) is :absent
+  a = map_a()
+  expect kept(a) == [0, 2, 6, 7, 9] and a.threshold == threshold_of_a and a.get(8) is :outside
+}
+
+test "the names have to leave a place for an ordinary key" {
+  expect Amounts.with_names(2, 7, [6, 2, 6]) fails TooManyNames {}
+  expect Amounts.with_names(2, 7, [1, 2, 3]) fails TooManyNames {}
+  expect Amounts.with_names(2, 7, [6, 6]).names == Set.of([6])
+  expect Amounts.with_names(1, 7, []).names.is_empty()
+  expect "{TooManyNames {}}" == "the names leave no place for an ordinary key"
+}
+
+test "a named key's place stays reserved after it's removed" {
+  var map = map_a()
+  if each(true, false) { map.remove(6) } else { map.retain((key, _) => key != 6) }
+  map.put(10, 1)
+  expect map.get(7) is :outside and map.threshold == lowered_threshold and map.get(6) is :absent
+  expect map.put(6, 1)
+  expect kept(map) == [0, 2, 6, 9, 10] and map.threshold == lowered_threshold
+}
+
+test "the ordinary keys are kept as a map of the remaining places would keep them" (seed: u64) {
+  names = List.filled_by(30, i => i * 10)
+  var named = Amounts.with_names(50, seed, names), plain = Amounts.new(20, seed)
+  for key in 0..200 {
+    named.put(key, key)
+    if not names.has(key) { plain.put(key, key) }
+  }
+
+  expect named.entries.filter((key, _) => not names.has(key)) == plain.entries
+  expect named.threshold == plain.threshold and named.rate() == plain.rate()
+}
+
+test "names fit in a map with the largest capacity" {
+  var map = Amounts.with_names(Int.max_value(), 7, [2, 6])
+  expect map.put(2, 1) and map.put(6, 1) and map.put(1, 1)
+}
