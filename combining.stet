@@ -1,5 +1,6 @@
 // Combines two maps into a new one, which stands for the same combination of their populations.
-// It has the first map's capacity, and covers only the keys that both maps cover.
+// It has the first map's capacity, and names the keys that both maps name. Every other key is
+// ordinary there, so it covers only keys that both maps cover.
 
 part of samplemap
 
@@ -11,8 +12,8 @@ SeedMismatch is Shown {
   fn text(self) -> LogLine { "the maps have different seeds" }
 }
 
-// Returns the keys of either map. `combine` gives the value of a key that's in both. If they don't
-// all fit, the threshold drops further, as it does when a map fills.
+// Returns the keys of either map. `combine` gives the value of a key that's in both. If the
+// ordinary keys don't all fit, the threshold drops further, as it does when a map fills.
 pub fn SampleMap.merge<K, V: Owned + Copy>(
   self,
   other: SampleMap<K, V>,
@@ -20,12 +21,14 @@ pub fn SampleMap.merge<K, V: Owned + Copy>(
 ) -> SampleMap<K, V> fails SeedMismatch {
   claim fails == (@seed != other.seed)
   claim if succeeds { result.seed == @seed and result.capacity == @capacity }
+  claim if succeeds { result.names_what_both_name(self, other) }
   claim if succeeds { result.threshold <= min(@threshold, other.threshold) }
-  claim if succeeds { result.queue.size <= result.entries.size }
+  claim if succeeds { result.leftovers() <= 0 }
 
   // The threshold only drops further if the keys wouldn't have fitted under any higher one.
   claim if succeeds and result.threshold < min(@threshold, other.threshold) {
-    count_of_union(@entries, other.entries, @seed, result.threshold) > @capacity
+    count_of_union(@entries, other.entries, result.names, @seed, result.threshold)
+      > @capacity - result.names.size
   }
 
   claim if succeeds {
@@ -41,19 +44,21 @@ pub fn SampleMap.merge<K, V: Owned + Copy>(
   }
 
   threshold = @shared_threshold(other)
-  entries = @paired(other, threshold, (ours, theirs) => {
+  var merged = @paired(other, threshold, (ours, theirs) => {
     if theirs is some(value) { some(combine(ours, value)) } else { some(ours) }
   })
 
   // The other map may be far larger, so its keys come in one at a time, as they would by `put`.
-  spec own = entries
-  var merged = map_of(entries, Set(), @capacity, @seed, threshold)
+  spec own = merged.entries
+  spec names = merged.names
   for key, value in other.entries {
     invariant merged.seed == @seed and merged.capacity == @capacity
-    invariant merged.threshold <= threshold and merged.queue.size <= merged.entries.size
+    invariant identical(merged.names, names)
+    invariant merged.threshold <= threshold and merged.leftovers() <= 0
     invariant every kept, _ in merged.entries { @entries.has(kept) or other.entries.has(kept) }
     invariant merged.threshold == threshold
-      or count_of_union(@entries, other.entries, @seed, merged.threshold) > @capacity
+      or count_of_union(@entries, other.entries, names, @seed, merged.threshold)
+        > @capacity - names.size
     invariant every id: K {
       if merged.covers(id) {
         if own.has(id) or _rest.has(id) {
@@ -65,11 +70,11 @@ pub fn SampleMap.merge<K, V: Owned + Copy>(
     }
 
     hash = hash_of(key, @seed)
-    if hash < merged.threshold and not merged.entries.has(key) {
+    if is_covered(key, hash, merged.names, merged.threshold) and not merged.entries.has(key) {
       spec before = merged
       _ = merged.admit(key, hash, value)
       proof if merged.threshold != before.threshold {
-        union_has_more(before.entries, key, @entries, other.entries, @seed, merged.threshold)
+        union_has_more(before.entries, key, @entries, other.entries, names, @seed, merged.threshold)
       }
     }
   }
@@ -86,7 +91,8 @@ pub fn SampleMap.join<K, V: Owned + Copy, W: Owned + Copy>(
   claim if succeeds { result.is_narrowed_from(self, other) }
   claim if succeeds {
     every key: K {
-      result.entries.has(key) == (@entries.has(key) and other.entries.has(key))
+      result.entries.has(key)
+        == (result.covers(key) and @entries.has(key) and other.entries.has(key))
     }
   }
 
@@ -97,8 +103,7 @@ pub fn SampleMap.join<K, V: Owned + Copy, W: Owned + Copy>(
   }
 
   threshold = @shared_threshold(other)
-  entries = @paired(other, threshold, (ours, theirs) => some((ours, copy try theirs)))
-  map_of(entries, Set(), @capacity, @seed, threshold)
+  @paired(other, threshold, (ours, theirs) => some((ours, copy try theirs)))
 }
 
 // Returns this map's keys, each with its value in both maps. A none means that the other
@@ -111,7 +116,7 @@ pub fn SampleMap.left_join<K, V: Owned + Copy, W: Owned + Copy>(
   claim if succeeds { result.is_narrowed_from(self, other) }
   claim if succeeds {
     every key: K {
-      result.entries.has(key) == (@entries.has(key) and other.covers(key))
+      result.entries.has(key) == (result.covers(key) and @entries.has(key))
     }
   }
 
@@ -122,8 +127,7 @@ pub fn SampleMap.left_join<K, V: Owned + Copy, W: Owned + Copy>(
   }
 
   threshold = @shared_threshold(other)
-  entries: Map<K, (V, W?)> = @paired(other, threshold, (ours, theirs) => some((ours, theirs)))
-  map_of(entries, Set(), @capacity, @seed, threshold)
+  @paired(other, threshold, (ours, theirs) => some((ours, theirs)))
 }
 
 // Returns this map's keys that the other population lacks, with their values.
@@ -137,15 +141,13 @@ pub fn SampleMap.subtract<K, V: Owned + Copy, W: Owned>(
     every key: K {
       identical(
         result.entries.get(key),
-        if other.get(key) is :absent { @entries.get(key) } else { none },
+        if result.covers(key) and other.get(key) is :absent { @entries.get(key) } else { none },
       )
     }
   }
 
   threshold = @shared_threshold(other)
-  entries =
-    @paired(other, threshold, (ours, theirs) => if theirs is none { some(ours) } else { none })
-  map_of(entries, Set(), @capacity, @seed, threshold)
+  @paired(other, threshold, (ours, theirs) => if theirs is none { some(ours) } else { none })
 }
 
 fn SampleMap.shared_threshold<K, V, W: Owned>(self, other: SampleMap<K, W>) -> Threshold
@@ -154,31 +156,35 @@ fn SampleMap.shared_threshold<K, V, W: Owned>(self, other: SampleMap<K, W>) -> T
   min(@threshold, other.threshold)
 }
 
-// Calls `pair` with the two values of each of this map's keys that's under the threshold, and
-// keeps its results.
+// Calls `pair` with the two values of each of this map's keys that both maps name, or that's under
+// the threshold, and makes a map of its results. Those always fit, since a key that's no longer
+// named brings its reserved place with it.
 fn SampleMap.paired<K, V, W: Owned, R: Owned>(
   self,
   other: SampleMap<K, W>,
   threshold: Threshold,
   pair: fn(V, read W?) -> R?,
-) -> Map<K, R> {
-  claim result.size <= @entries.size
+) -> SampleMap<K, R> {
+  claim result.capacity == @capacity and result.seed == @seed and result.threshold == threshold
+  claim result.names_what_both_name(self, other) and result.leftovers() <= 0
   claim every key: K {
-    if @entries.get(key) is some(value) and hash_of(key, @seed) < threshold {
-      identical(result.get(key), pair(value, other.entries.get(key)))
+    if @entries.get(key) is some(value) and result.covers(key) {
+      identical(result.entries.get(key), pair(value, other.entries.get(key)))
     } else {
-      not result.has(key)
+      not result.entries.has(key)
     }
   }
 
+  names = @names.intersection(other.names)
   var entries = Map<K, R>()
   for key, value in @entries {
-    if hash_of(key, @seed) < threshold and pair(value, other.entries.get(key)) is some(both) {
+    if is_covered(key, hash_of(key, @seed), names, threshold)
+        and pair(value, other.entries.get(key)) is some(both) {
       entries[key] = both
     }
   }
 
-  entries
+  map_of(entries, names, @capacity, @seed, threshold)
 }
 
 // Makes a map of entries whose ordinary keys fit their places, and are all under its threshold.
@@ -199,7 +205,8 @@ fn map_of<K: Key + Copy + Owned + SampleKey, V: Owned>(
   SampleMap { capacity, seed, threshold, names, entries, named_size, queue }
 }
 
-// Whether this map has the first one's seed and capacity, and the lower of the two thresholds.
+// Whether this map has the first one's seed and capacity, the lower of the two thresholds, and the
+// names that both have.
 pub spec fn SampleMap.is_narrowed_from<K, V, A: Owned, B: Owned>(
   self,
   first: SampleMap<K, A>,
@@ -208,15 +215,28 @@ pub spec fn SampleMap.is_narrowed_from<K, V, A: Owned, B: Owned>(
   @seed == first.seed
     and @capacity == first.capacity
     and @threshold == min(first.threshold, second.threshold)
+    and @names_what_both_name(first, second)
 }
 
-// How many different keys the two maps have with a hash up to the limit.
+pub spec fn SampleMap.names_what_both_name<K, V, A: Owned, B: Owned>(
+  self,
+  first: SampleMap<K, A>,
+  second: SampleMap<K, B>,
+) -> Bool {
+  every key: K {
+    @names.has(key) == (first.names.has(key) and second.names.has(key))
+  }
+}
+
+// How many different ordinary keys the two maps have with a hash up to the limit.
 spec fn count_of_union<K: Key + SampleKey, V>(
   first: Map<K, V>,
   second: Map<K, V>,
+  names: Set<K>,
   seed: u64,
   limit: Int,
 ) -> Int {
-  count_up_to(first, Set(), seed, limit)
-    + second.count((key, _) => hash_of(key, seed) <= limit and not first.has(key))
+  count_up_to(first, names, seed, limit) + second.count(
+    (key, _) => not names.has(key) and hash_of(key, seed) <= limit and not first.has(key)
+  )
 }

@@ -1,5 +1,6 @@
 // Laws about several calls. This file is only here for its proofs, and users can't import it.
-import ./samplemap { Capacity, SampleMap, SeedMismatch }
+import ./hashing { hash_of }
+import ./samplemap { Capacity, SampleMap, SeedMismatch, TooManyNames }
 
 // Each value lists its key's events, so an update that's missed or repeated changes it.
 pub type Histories = SampleMap<Text, List<Int>>
@@ -21,13 +22,16 @@ pub spec fn agrees(map: Histories, population: Population) -> Bool {
 pub fn apply(edit map: Histories, edit population: Population, change: Change) {
   claim if agrees(old map, old population) { agrees(map, population) }
 
+  claim identical(map.names, old map.names)
+
   // A key that has left the sample never comes back.
   claim every key: Text {
     if map.covers(key) { (old map).covers(key) }
   }
 
-  // Nobody is turned away while the whole population would fit.
-  claim if agrees(old map, old population) and population.size <= map.capacity {
+  // Nobody is turned away while the population's ordinary keys would all fit their places.
+  claim if agrees(old map, old population)
+      and population.count((key, _) => not map.names.has(key)) <= map.capacity - map.names.size {
     map.threshold == old map.threshold
   }
 
@@ -51,19 +55,21 @@ pub fn apply(edit map: Histories, edit population: Population, change: Change) {
   }
 
   prove if agrees(old map, old population) and map.threshold != old map.threshold {
-    population.size > map.capacity
+    population.count((key, _) => not map.names.has(key)) > map.capacity - map.names.size
   } by {
-    larger_with_one_more((old map).entries, population)
+    larger_with_one_more((old map).entries, population, map.names)
   }
 }
 
-proof fn larger_with_one_more(kept: Population, population: Population) {
+proof fn larger_with_one_more(kept: Population, population: Population, names: Set<Text>) {
   require every key, _ in kept { population.has(key) }
-  require any key, _ in population { not kept.has(key) }
-  claim population.size > kept.size
+  require any key, _ in population { not kept.has(key) and not names.has(key) }
+  claim population.count((key, _) => not names.has(key))
+    > kept.count((key, _) => not names.has(key))
 
-  extra = population.keys().first_where(key => not kept.has(key)) else return
-  pigeonhole(kept.keys() + [extra], key => key, population.keys())
+  ordinary = population.keys().filter(key => not names.has(key))
+  extra = ordinary.first_where(key => not kept.has(key)) else return
+  pigeonhole(kept.keys().filter(key => not names.has(key)) + [extra], key => key, ordinary)
 }
 
 // After any changes, a kept key has its whole history, and an absent key really is absent.
@@ -76,17 +82,41 @@ pub fn replay(capacity: Capacity, seed: u64, changes: [Change]) -> (Histories, P
   (map, population)
 }
 
+// The same for a map with names, which also has exactly what the population has for each of them.
+pub fn replay_with_names(
+  capacity: Capacity,
+  seed: u64,
+  names: [Text],
+  changes: [Change],
+) -> (Histories, Population) fails TooManyNames {
+  claim fails == (Set.of(names).size >= capacity)
+  claim if succeeds { agrees(result.0, result.1) }
+  claim if succeeds {
+    every name in names {
+      result.0.covers(name) and result.0.entries.get(name) == result.1.get(name)
+    }
+  }
+
+  var map = Histories.with_names(capacity, seed, names), population = Population()
+  for change in changes { apply(edit map, edit population, change) }
+
+  (map, population)
+}
+
 // A map, and the whole population that it stands for.
 pub data Service { map: Histories, population: Population }
 
 spec fn Service.is_faithful(self) -> Bool { agrees(@map, @population) }
 
 // The point of the package: if one service keeps a customer, then so does each other service that
-// has seen that customer, unless its threshold is lower.
+// has seen that customer, unless its threshold is lower or only the first service names the
+// customer.
 pub proof fn samples_line_up(a: Service, b: Service, key: Text) {
   require a.is_faithful(), b.is_faithful()
   require a.map.seed == b.map.seed, a.map.threshold <= b.map.threshold
-  claim if a.map.entries.has(key) { b.map.entries.has(key) == b.population.has(key) }
+  claim if a.map.entries.has(key) and (b.map.names.has(key) or not a.map.names.has(key)) {
+    b.map.entries.has(key) == b.population.has(key)
+  }
 }
 
 // A merged key has all of the first service's events, and then all of the second's.
@@ -108,6 +138,11 @@ pub fn merged(a: Service, b: Service) -> Histories fails SeedMismatch {
   a.map.merge(b.map, (ours, theirs) => ours + theirs)
 }
 
+// Whether both maps name the key, or its hash is under both thresholds.
+spec fn are_lined_up_on(a: Histories, b: Histories, key: Text) -> Bool {
+  (a.names.has(key) and b.names.has(key)) or hash_of(key, a.seed) < min(a.threshold, b.threshold)
+}
+
 pub fn joined(a: Service, b: Service) -> SampleMap<Text, (List<Int>, List<Int>)>
     fails SeedMismatch {
   claim if succeeds and a.is_faithful() and b.is_faithful() {
@@ -115,7 +150,7 @@ pub fn joined(a: Service, b: Service) -> SampleMap<Text, (List<Int>, List<Int>)>
       match result.get(key) {
         :kept(both) => a.population.get(key) == both.0 and b.population.get(key) == both.1
         :absent => not a.population.has(key) or not b.population.has(key)
-        :outside => not a.map.covers(key) or not b.map.covers(key)
+        :outside => not are_lined_up_on(a.map, b.map, key)
       }
     }
   }
@@ -131,7 +166,7 @@ pub fn left_joined(a: Service, b: Service) -> SampleMap<Text, (List<Int>, List<I
       match result.get(key) {
         :kept(both) => a.population.get(key) == both.0 and b.population.get(key) == both.1
         :absent => not a.population.has(key)
-        :outside => not a.map.covers(key) or not b.map.covers(key)
+        :outside => not are_lined_up_on(a.map, b.map, key)
       }
     }
   }
@@ -146,7 +181,7 @@ pub fn subtracted(a: Service, b: Service) -> Histories fails SeedMismatch {
       match result.get(key) {
         :kept(history) => a.population.get(key) == history and not b.population.has(key)
         :absent => not a.population.has(key) or b.population.has(key)
-        :outside => not a.map.covers(key) or not b.map.covers(key)
+        :outside => not are_lined_up_on(a.map, b.map, key)
       }
     }
   }

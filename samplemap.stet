@@ -99,7 +99,7 @@ pub fn SampleMap.with_names(capacity: Capacity, seed: u64, names: [K]) -> Sample
 pub fn SampleMap.covers(self, key: K) -> Bool {
   claim result == (@names.has(key) or hash_of(key, @seed) < @threshold)
 
-  hash_of(key, @seed) < @threshold or is_named(key, @names)
+  is_covered(key, hash_of(key, @seed), @names, @threshold)
 }
 
 pub fn SampleMap.get(self, key: K) -> Lookup<read V> {
@@ -122,7 +122,7 @@ pub fn SampleMap.put(edit self, key: K, take value: V) -> ignorable Bool {
   claim @only_made_room(old self, key)
 
   hash = hash_of(key, @seed)
-  if hash >= @threshold and not is_named(key, @names) { return false }
+  if not is_covered(key, hash, @names, @threshold) { return false }
 
   if edit @entries.get(key) is some(kept) {
     kept = value
@@ -141,7 +141,7 @@ pub fn SampleMap.update(edit self, key: K, take start: V, change: fn(edit V)) ->
   claim @only_made_room(old self, key)
 
   hash = hash_of(key, @seed)
-  if hash >= @threshold and not is_named(key, @names) { return false }
+  if not is_covered(key, hash, @names, @threshold) { return false }
 
   if not @entries.has(key) and not @admit(key, hash, start) { return false }
   edit value = @entries.get(key) else panic("the key was already kept, or was just admitted")
@@ -288,6 +288,10 @@ fn evict<K: Key + Owned + SampleKey, V>(
 }
 
 fn leaves_before<K>(a: Queued<K>, b: Queued<K>) -> Bool { a.hash > b.hash }
+
+fn is_covered<K: Key>(key: K, hash: Hash, names: Set<K>, threshold: Threshold) -> Bool {
+  hash < threshold or is_named(key, names)
+}
 
 // Most maps have no names, and this saves them a lookup.
 fn is_named<K: Key>(key: K, names: Set<K>) -> Bool { not names.is_empty() and names.has(key) }

@@ -7,23 +7,25 @@ proof fn union_has_more<K: Key + Copy + SampleKey, V>(
   extra: K,
   first: Map<K, V>,
   second: Map<K, V>,
+  names: Set<K>,
   seed: u64,
   limit: Int,
 ) {
   require every key, _ in kept { first.has(key) or second.has(key) }
-  require second.has(extra) and not kept.has(extra)
-  require all_under(kept, Set(), seed, limit + 1) and hash_of(extra, seed) <= limit
-  claim count_of_union(first, second, seed, limit) > kept.size
+  require second.has(extra) and not kept.has(extra) and not names.has(extra)
+  require all_under(kept, names, seed, limit + 1) and hash_of(extra, seed) <= limit
+  claim count_of_union(first, second, names, seed, limit) > count_ordinary(kept, names)
 
-  counted = kept.keys() + [extra]
-  ours = first.keys().filter(key => hash_of(key, seed) <= limit)
-  theirs = second.keys().filter(key => hash_of(key, seed) <= limit and not first.has(key))
+  counted = kept.keys().filter(key => not names.has(key)) + [extra]
+  ours = first.keys().filter(key => not names.has(key) and hash_of(key, seed) <= limit)
+  theirs = second.keys()
+    .filter(key => not names.has(key) and hash_of(key, seed) <= limit and not first.has(key))
   prove every key, _ in first {
-    if hash_of(key, seed) <= limit { ours.has(key) }
+    if not names.has(key) and hash_of(key, seed) <= limit { ours.has(key) }
   }
 
   prove every key, _ in second {
-    if hash_of(key, seed) <= limit and not first.has(key) { theirs.has(key) }
+    if not names.has(key) and hash_of(key, seed) <= limit and not first.has(key) { theirs.has(key) }
   }
 
   // The counted keys all differ, and each is one of the union's.

@@ -58,3 +58,18 @@ test "each call's memory is limited by the map's capacity, however many keys it'
     expect sim.bytes_allocated(() => make_call(call, edit small, other)) <= 1000 + 300 * capacity
   }
 }
+
+test "a small map needs little memory to be combined with one that has many names" {
+  ids = List.filled_by(20_000, id => id)
+  var other = Counts.with_names(20_001, 7, ids)
+  for id in ids { other.put(id, 1) }
+  for call in Call.all {
+    var small = Counts.with_names(10, 7, [1, 2, -3])
+    expect sim.bytes_allocated(() => make_call(call, edit small, other)) <= 1000 + 300 * 10
+  }
+}
+
+test "a name that's repeated takes no more memory" {
+  repeated = Counts.with_names(10, 7, List.filled(20_000, 6))
+  expect bytes_to_copy(repeated) <= 2 * bytes_to_copy(Counts.with_names(10, 7, [6]))
+}

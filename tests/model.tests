@@ -132,13 +132,31 @@ test "a map agrees with its population through a long turnover" (
   }
 }
 
-fn side_after(steps: [Step], capacity: Room, seed: u64) -> Side {
-  var side = new_side(capacity, seed, [])
-  for step in steps { take_step(edit side.map, edit side.model, step) }
+data Script { places: Room, names: List<Id>, steps: List<Step> }
+
+fn side_after(script: Script, seed: u64, names: [Id]) -> Side {
+  var side = new_side(script.places, seed, names)
+  for step in script.steps { take_step(edit side.map, edit side.model, step) }
   side
 }
 
-data Script { capacity: Room, steps: List<Step> }
+// Tries the scripts with no names, with their own, and with lists that are sure to overlap.
+fn sides_after(first: Script, second: Script, seed: u64) -> (Side, Side) {
+  (ours, theirs) = each(
+    (List<Id>(), List<Id>()),
+    (first.names, second.names),
+    (first.names + second.names, second.names),
+    (first.names, first.names + second.names),
+  )
+
+  (side_after(first, seed, ours), side_after(second, seed, theirs))
+}
+
+// The first population, as a combination with the second map would sample it.
+fn narrowed(a: Model, b: Model) -> Model {
+  names = a.names.filter(id => b.names.has(id))
+  Model { ..a, names, threshold: min(a.threshold, b.threshold) }
+}
 
 test "a merge agrees with the union of the populations, and goes on working" (
   seed: u64,
@@ -146,9 +164,8 @@ test "a merge agrees with the union of the populations, and goes on working" (
   second: Script,
   later: List<Step>,
 ) {
-  a = side_after(first.steps, first.capacity, seed)
-  b = side_after(second.steps, second.capacity, seed)
-  var model = Model { ..a.model, threshold: min(a.model.threshold, b.model.threshold) }
+  (a, b) = sides_after(first, second, seed)
+  var model = narrowed(a.model, b.model)
   for id, history in b.model.population { model.population.get_or_insert(id, []).extend(history) }
   model.settle()
 
@@ -165,20 +182,20 @@ test "joins and differences agree with those of the populations" (
   first: Script,
   second: Script,
 ) {
-  a = side_after(first.steps, first.capacity, seed)
-  b = side_after(second.steps, second.capacity, seed)
+  (a, b) = sides_after(first, second, seed)
   joined = a.map.join(b.map)
   left_joined = a.map.left_join(b.map)
   difference = a.map.subtract(b.map)
 
-  threshold = min(a.model.threshold, b.model.threshold)
-  expect joined.threshold == threshold and left_joined.threshold == threshold
-  expect joined.capacity == first.capacity and left_joined.capacity == first.capacity
+  model = narrowed(a.model, b.model)
+  expect joined.threshold == model.threshold and left_joined.threshold == model.threshold
+  expect joined.capacity == model.capacity and left_joined.capacity == model.capacity
+  expect joined.names == model.names and left_joined.names == model.names
   population = a.model.population.filter((id, _) => not b.model.population.has(id))
-  expect_same(difference, Model { ..a.model, threshold, population })
+  expect_same(difference, Model { ..model, population })
 
   for id in all_ids() {
-    if not a.model.covers(id) or not b.model.covers(id) {
+    if not model.covers(id) {
       expect joined.get(id) is :outside and left_joined.get(id) is :outside
     } else if a.model.population.get(id) is some(ours) {
       theirs = b.model.population.get(id)
@@ -199,8 +216,7 @@ test "a comparison agrees with the keys of the populations that both maps cover"
   first: Script,
   second: Script,
 ) {
-  a = side_after(first.steps, first.capacity, seed)
-  b = side_after(second.steps, second.capacity, seed)
+  (a, b) = (side_after(first, seed, []), side_after(second, seed, []))
   covered = all_ids().filter(id => a.model.covers(id) and b.model.covers(id))
   ours = Set.of(covered.filter(id => a.model.population.has(id)))
   theirs = Set.of(covered.filter(id => b.model.population.has(id)))

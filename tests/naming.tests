@@ -1,6 +1,6 @@
 // Maps that name some keys. With seed 7, the keys 0 to 11 are in this order, from the lowest hash
 // to the highest: 10, 0, 9, 7, 8, 3, 5, 1, 11, 4, 2, 6.
-import ../samplemap { SampleMap, TooManyNames }
+import ../samplemap { SampleMap, SeedMismatch, TooManyNames }
 
 type Amounts = SampleMap<Int, Int>
 
@@ -11,6 +11,12 @@ const lowered_threshold = 2_771_575_740_111_101
 fn map_a() -> Amounts {
   var map = Amounts.with_names(5, 7, [6, 2, 6])
   for key in 0..10 { map.put(key, 10 * (key + 1)) }
+  map
+}
+
+fn map_b() -> Amounts {
+  var map = Amounts.with_names(8, 7, [2, 4, 6, 9])
+  for key in [3, 4, 5, 6, 8, 9, 10, 11] { map.put(key, 1) }
   map
 }
 
@@ -55,4 +61,41 @@ test "the ordinary keys are kept as a map of the remaining places would keep the
 test "names fit in a map with the largest capacity" {
   var map = Amounts.with_names(Int.max_value(), 7, [2, 6])
   expect map.put(2, 1) and map.put(6, 1) and map.put(1, 1)
+}
+
+fn has_shared_names<V: Owned>(map: SampleMap<Int, V>, threshold: Int) -> Bool {
+  map.names == Set.of([2, 6]) and map.threshold == threshold and map.capacity == 5
+}
+
+test "joins and differences name the keys that both maps name" {
+  joined = map_a().join(map_b())
+  expect kept(joined) == [6, 9] and joined.get(2) is :absent and joined.get(4) is :outside
+  expect has_shared_names(joined, threshold_of_a)
+
+  difference = map_a().subtract(map_b())
+  expect kept(difference) == [0, 2, 7] and has_shared_names(difference, threshold_of_a)
+
+  left_joined = map_a().left_join(map_b())
+  expect kept(left_joined) == [0, 2, 6, 7, 9] and has_shared_names(left_joined, threshold_of_a)
+}
+
+test "a key that only one map names is ordinary in a join, even if both maps keep it" {
+  var plain = Amounts.new(100, 7)
+  for key in 0..10 { plain.put(key, 1) }
+  for joined in [map_a().join(plain), plain.join(map_a())] {
+    expect kept(joined) == [0, 7, 9] and joined.names.is_empty() and joined.get(6) is :outside
+  }
+}
+
+test "a merge lowers the threshold until its ordinary keys fit their places" {
+  merged = map_a().merge(map_b(), (x, y) => x + y)
+  expect has_shared_names(merged, lowered_threshold)
+  expect merged.entries == Map.of_pairs([(0, 10), (2, 30), (6, 71), (9, 101), (10, 1)])
+}
+
+test "shared names don't excuse different seeds" {
+  other = Amounts.with_names(5, 8, [2, 6])
+  expect map_a().merge(other, (x, y) => x + y) fails SeedMismatch {}
+  expect map_a().join(other) fails SeedMismatch {}
+  expect map_a().compare(other) fails SeedMismatch {}
 }
