@@ -233,6 +233,25 @@ test "estimates from two maps are unbiased, and their ranges hold, when their th
   expect 0.975 < similarities / 1000.0 / (100.0 / 450.0) < 1.025
 }
 
+// Each map names some keys that the other has and doesn't name, and some that nobody has.
+test "estimates from two maps are unbiased, and their ranges hold, when their lists differ" {
+  var only_first = Trial { truth: 200.0 }, both = Trial { truth: 100.0 }
+  var only_second = Trial { truth: 150.0 }, either = Trial { truth: 450.0 }
+  for seed in 0..1000 {
+    var a = SampleMap<Int, Int>.with_names(150, u64(seed), List.filled_by(50, i => i * 10))
+    var b = SampleMap<Int, Int>.with_names(72, u64(seed), List.filled_by(32, i => i * 15))
+    for id in 0..300 { a.put(id, 1) }
+    for id in 200..450 { b.put(id, 1) }
+    overlap = a.compare(b)
+    only_first.add(overlap.only_first)
+    both.add(overlap.both)
+    only_second.add(overlap.only_second)
+    either.add(b.merge(a, (x, _) => x).estimate_size())
+  }
+
+  for trial in [only_first, both, only_second, either] { expect trial.is_fair() }
+}
+
 test "a sum with refunds is unbiased, and its standard error holds" {
   var sums = 0.0, hits = 0
   for seed in 0..1000 {

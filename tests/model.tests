@@ -41,6 +41,12 @@ fn Model.settle(edit self) {
 
 fn Model.covers(self, id: Id) -> Bool { @names.has(id) or hash_of(id, @seed) < @threshold }
 
+// How many keys these covered ones stand for.
+fn Model.estimate(self, ids: Set<Id>) -> F64 {
+  rate = F64(@threshold) / F64(1 << 53)
+  F64(ids.intersection(@names).size) + F64(ids.difference(@names).size) / rate
+}
+
 // A map, and the model that has taken the same steps.
 data Side { map: SampleMap<Id, History>, model: Model }
 
@@ -63,6 +69,7 @@ fn expect_same(map: SampleMap<Id, History>, model: Model) {
     and map.names == model.names
   expect map.entries == model.population.filter((id, _) => model.covers(id))
   expect map.entries.size <= model.capacity
+  expect map.estimate_size().value == model.estimate(Set.of(map.entries.keys()))
   for id in all_ids() {
     match map.get(id) {
       :kept(history) => expect model.population.get(id) == history
@@ -216,20 +223,23 @@ test "a comparison agrees with the keys of the populations that both maps cover"
   first: Script,
   second: Script,
 ) {
-  (a, b) = (side_after(first, seed, []), side_after(second, seed, []))
-  covered = all_ids().filter(id => a.model.covers(id) and b.model.covers(id))
+  (a, b) = sides_after(first, second, seed)
+  model = narrowed(a.model, b.model)
+  covered = all_ids().filter(id => model.covers(id))
   ours = Set.of(covered.filter(id => a.model.population.has(id)))
   theirs = Set.of(covered.filter(id => b.model.population.has(id)))
   both = F64(ours.intersection(theirs).size)
   either = F64(ours.union(theirs).size)
-  rate = F64(min(a.model.threshold, b.model.threshold)) / F64(1 << 53)
 
   overlap = a.map.compare(b.map)
-  expect overlap.only_first.value == F64(ours.difference(theirs).size) / rate
-  expect overlap.only_second.value == F64(theirs.difference(ours).size) / rate
-  expect overlap.both.value == both / rate
+  expect overlap.only_first.value == model.estimate(ours.difference(theirs))
+  expect overlap.only_second.value == model.estimate(theirs.difference(ours))
+  expect overlap.both.value == model.estimate(ours.intersection(theirs))
   if either == 0.0 {
     expect overlap.similarity is none
+  } else if model.names.has_any(ours.union(theirs)) {
+    sum = overlap.only_first.value + overlap.both.value + overlap.only_second.value
+    expect overlap.similarity == overlap.both.value / sum
   } else {
     expect overlap.similarity == both / either
   }

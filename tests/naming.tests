@@ -1,6 +1,6 @@
 // Maps that name some keys. With seed 7, the keys 0 to 11 are in this order, from the lowest hash
 // to the highest: 10, 0, 9, 7, 8, 3, 5, 1, 11, 4, 2, 6.
-import ../samplemap { SampleMap, SeedMismatch, TooManyNames }
+import ../samplemap { Count, SampleMap, SeedMismatch, TooManyNames, Total }
 
 type Amounts = SampleMap<Int, Int>
 
@@ -98,4 +98,86 @@ test "shared names don't excuse different seeds" {
   expect map_a().merge(other, (x, y) => x + y) fails SeedMismatch {}
   expect map_a().join(other) fails SeedMismatch {}
   expect map_a().compare(other) fails SeedMismatch {}
+}
+
+fn shown(count: Count) -> Text {
+  "{count.value.to_fixed(5)}, from {count.low.to_fixed(5)} to {count.high.to_fixed(5)}"
+}
+
+fn shown_total(total: Total, places: Int) -> Text {
+  error = if total.standard_error is some(error) { error.to_fixed(places) } else { "none" }
+  "{total.value.to_fixed(places)} with an error of {error}"
+}
+
+test "a named key stands for itself alone in a count and a sum" {
+  a = map_a()
+  expect shown(a.estimate_size()) == "7.46279, from 5.00000 to 14.70252"
+  expect shown(a.estimate_count((key, _) => key % 2 == 0)) == "3.82093, from 3.00000 to 9.63995"
+  expect shown_total(a.estimate_sum((_, value) => value), 5)
+    == "445.97639 with an error of 157.05112"
+  expect a.estimate_sum((key, _) => Int(key == 6)) == Total { value: 1.0, standard_error: none }
+}
+
+fn plus(named: Int, count: Count) -> Count {
+  Count {
+    value: F64(named) + count.value,
+    low: F64(named) + count.low,
+    high: F64(named) + count.high,
+  }
+}
+
+// Some of the names are absent, and the smallest sizes leave the rate at 1.
+test "each estimate is the named keys, plus what a map of the ordinary keys gives" (
+  seed: u64,
+  size: u8,
+) {
+  names = List.filled_by(30, i => i * 7)
+  var map = Amounts.with_names(50, seed, names), plain = Amounts.new(20, seed)
+  for key in 0..Int(size) {
+    map.put(key, key - 50)
+    if not names.has(key) { plain.put(key, key - 50) }
+  }
+
+  present = names.filter(key => key < size)
+  expect map.estimate_size() == plus(present.size, plain.estimate_size())
+  expect map.estimate_count((_, value) => value > 0)
+    == plus(present.count(key => key > 50), plain.estimate_count((_, value) => value > 0))
+
+  ordinary = plain.estimate_sum((_, value) => value)
+  expect map.estimate_sum((_, value) => value)
+    == Total { ..ordinary, value: F64(present.sum(key => key - 50)) + ordinary.value }
+}
+
+test "a comparison counts a key that both maps name as itself alone" {
+  overlap = map_a().compare(map_b())
+  expect shown(overlap.only_first) == "4.64186, from 3.00000 to 11.23318"
+  expect shown(overlap.both) == "2.82093, from 2.00000 to 8.63995"
+  expect shown(overlap.only_second) == "1.82093, from 1.00000 to 7.63995"
+  expect overlap.similarity is some(similarity) and similarity.to_fixed(5) == "0.30386"
+}
+
+test "maps that keep only named keys have a similarity, unless those are absent" {
+  var a = map_a(), b = map_b()
+  a.retain((key, _) => key == 2 or key == 6)
+  b.retain((key, _) => key == 6)
+  expect a.compare(b).similarity == 0.5
+  a.retain((_, _) => false)
+  b.remove(6)
+  expect a.compare(b).similarity is none
+}
+
+// Customer i spends 10,000,000 / i, which is 120,851,629 in all.
+fn revenue(named: Int, seed: u64) -> Amounts {
+  var map = Amounts.with_names(1000, seed, List.filled_by(named, i => i + 1))
+  for customer in 1..=100_000 { map.put(customer, 10_000_000 / customer) }
+  map
+}
+
+test "naming the large accounts narrows the error of a sum" {
+  expect shown_total(revenue(0, 7).estimate_sum((_, spent) => spent), 2)
+    == "132582759.13 with an error of 76906826.12"
+  named = revenue(200, 7)
+  expect named.threshold == 72_993_441_015_357
+  expect shown_total(named.estimate_sum((_, spent) => spent), 2)
+    == "115248223.68 with an error of 6427961.57"
 }
