@@ -195,6 +195,7 @@ pub fn sent(map: Histories) -> Histories? {
     and received.capacity == map.capacity
     and received.seed == map.seed
     and received.threshold == map.threshold
+    and received.names == map.names
     and every key: Text { received.entries.get(key) == map.entries.get(key) }
 
   Histories.from_stand_in(map.stand_in())

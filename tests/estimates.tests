@@ -27,7 +27,13 @@ test "estimates are exact until a key is evicted" {
 // A map that has kept these amounts at a rate of so many quarters, so that its estimates can be
 // worked out by hand.
 fn kept_at(quarters: Int, amounts: [F64]) -> SampleMap<Int, F64> {
-  empty = Snapshot<Int, F64> { capacity: 100, seed: 7, threshold: quarters << 51, entries: Map() }
+  empty = Snapshot<Int, F64> {
+    capacity: :plain(100),
+    seed: 7,
+    threshold: quarters << 51,
+    entries: Map(),
+  }
+
   var map = bytes.try_decode<SampleMap<Int, F64>>(bytes.encode(empty)) else panic("it's valid")
   ids = List.filled_by(100, id => id).filter(id => map.covers(id))
   for i, amount in amounts { map.put(ids[i], amount) }

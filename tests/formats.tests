@@ -28,6 +28,7 @@ fn expect_written_as<K: Key + Copy + Owned + SampleKey + Json + Bytes<Anywhere>>
   for copied in [from_json, from_bytes] {
     expect copied.capacity == map.capacity and copied.seed == map.seed
     expect copied.threshold == map.threshold and copied.entries == map.entries
+    expect copied.names == map.names
 
     // This writes the copy, which has the sample's order. `map` may have its entries in any order.
     expect json.encode(copied) == sample.json
@@ -112,4 +113,47 @@ test "a left join is written as it always was" {
   expect codec.hex(bytes.encode(joined)) == "8491a5c1bae9ecabed021e00000000000020076243616e6e6203e0"
   expect json.encode(joined)
     == `{"capacity":2,"seed":7,"threshold":9007199254740992,"entries":{"ann":[3,null]}}`
+}
+
+test "a map with names is written as it always was, with its absent names too" {
+  var map = SampleMap<Int, Int>.with_names(8, 7, [2, 4, 6, 9])
+  for key in [3, 4, 5, 6, 8, 9, 10, 11] { map.put(key, 1) }
+  expect map.entries.keys().sorted() == [3, 4, 5, 6, 8, 9, 10] and map.get(2) is :absent
+  expect_written_as(map, Sample {
+    json: `{"capacity":{"total":8,"names":[2,4,6,9]},"seed":7,"threshold":6718836386390873,`
+      + `"entries":[[3,1],[4,1],[5,1],[6,1],[8,1],[9,1],[10,1]]}`,
+    hex: "8491a5c1bae9ecabed822d966a970864020406091e59631d00bfde17076e03"
+      + "01040105010601080109010a01",
+  })
+}
+
+test "an empty map with names is written as it always was" {
+  end = `"seed":7,"threshold":9007199254740992,"entries":`
+  expect_written_as(SampleMap<Int, Int>.with_names(2, 7, [6]), Sample {
+    json: `{"capacity":{"total":2,"names":[6]},` + end + `[]}`,
+    hex: "8491a5c1bae9ecabed822d966a970261061e000000000000200760",
+  })
+
+  expect_written_as(SampleMap<Text, Int>.with_names(3, 7, ["Zoë", "ann"]), Sample {
+    json: `{"capacity":{"total":3,"names":["Zoë","ann"]},` + end + `{}}`,
+    hex: "8491a5c1bae9ecabed822d966a970362445a6fc3ab43616e6e1e000000000000200760",
+  })
+
+  expect_written_as(
+    SampleMap<Account, Int>.with_names(2, 7, [Account { region: "eu", number: 1 }]),
+    Sample {
+      json: `{"capacity":{"total":2,"names":[{"region":"eu","number":1}]},` + end + `[]}`,
+      hex: "8491a5c1bae9ecabed822d966a97026182766b67fd014265751e" + "000000000000200760",
+    },
+  )
+}
+
+test "maps inside another value are each written as they would be alone" {
+  plain = SampleMap<Int, Int>.new(2, 7)
+  named = SampleMap<Int, Int>.with_names(2, 7, [6])
+  maps: List<SampleMap<Int, Int>> = [plain, named]
+  message = bytes.encode(maps)
+  expect codec.hex(message) == "62" + codec.hex(bytes.encode(plain) + bytes.encode(named))
+  expect bytes.try_decode<List<SampleMap<Int, Int>>>(message) is some(copies)
+    and copies.map(map => map.names.size) == [0, 1]
 }

@@ -10,7 +10,7 @@ const full = 1 << 53
 fn map_at(threshold: Threshold, start: Int, end: Int) -> SampleMap<PlacedKey, Int> {
   var entries = Map<PlacedKey, Int>()
   for number in start..end { entries[PlacedKey { hash: 1, number }] = number }
-  snapshot = Snapshot { capacity: max(entries.size, 1), seed: 7, threshold, entries }
+  snapshot = Snapshot { capacity: :plain(max(entries.size, 1)), seed: 7, threshold, entries }
   SampleMap<PlacedKey, Int>.from_stand_in(snapshot) else panic("the threshold covers its keys")
 }
 

@@ -1,6 +1,6 @@
-import bytes
-import json
-import ../samplemap { SampleMap, Snapshot }
+import bytes { Bytes }
+import json { Json }
+import ../samplemap { Reserved, SampleMap, Snapshot }
 
 type Visits = SampleMap<Text, Int>
 
@@ -39,7 +39,7 @@ test "no field of a map is optional" {
 
 test "bytes that break the rules are refused" {
   valid = Snapshot<Text, Int> {
-    capacity: 1,
+    capacity: :plain(1),
     seed: 7,
     threshold: 2295671054215590,
     entries: Map.of_pairs([("ann", 3)]),
@@ -53,7 +53,7 @@ test "bytes that break the rules are refused" {
 }
 
 test "a message that's cut short is refused, and isn't taken for a smaller map" {
-  var visits = Visits.new(3, 7)
+  var visits = each(Visits.new(3, 7), Visits.with_names(3, 7, ["visitor 1", "ann"]))
   for id in 0..10 { visits.put("visitor {id}", 1000 + id) }
   message = bytes.encode(visits)
   for size in 0..message.size { expect read_bytes(message[..size]) is none }
@@ -66,7 +66,7 @@ test "a map that's read back carries on as the original does" (
   before: List<u8>,
   after: List<u8>,
 ) {
-  var original = Visits.new(3, seed)
+  var original = each(Visits.new(3, seed), Visits.with_names(3, seed, ["visitor 0", "visitor 1"]))
   for id in before { visit(edit original, id) }
   var copied = if each(true, false) {
     read_json(json.encode(original)) else panic("JSON reads back")
@@ -80,7 +80,7 @@ test "a map that's read back carries on as the original does" (
   }
 
   expect copied.entries == original.entries and copied.threshold == original.threshold
-  expect copied.seed == seed and copied.capacity == 3
+  expect copied.seed == seed and copied.capacity == 3 and copied.names == original.names
 }
 
 // One visit in four removes the visitor.
@@ -91,4 +91,56 @@ fn visit(edit visits: Visits, id: u8) {
   } else {
     visits.update(name, 0, (edit count) => { count += 1 })
   }
+}
+
+// Names ann and cy, and has these keys. Each is over a threshold of 1, and under one of 2^53.
+fn is_accepted(total: Int, threshold: Int, keys: [Text]) -> Bool {
+  snapshot = Snapshot<Text, Int> {
+    capacity: :reserved(Reserved { total, names: Set<Text>.of(["ann", "cy"]) }),
+    seed: 7,
+    threshold,
+    entries: Map.of(keys, key => (key, 1)),
+  }
+
+  accepted = read_json(json.encode(snapshot)) is not none
+  expect (read_bytes(bytes.encode(snapshot)) is not none) == accepted
+  accepted
+}
+
+test "a message whose names leave no ordinary place is refused" {
+  expect is_accepted(3, 1 << 53, [])
+  expect not is_accepted(2, 1 << 53, []) and not is_accepted(1, 1 << 53, [])
+}
+
+test "a message whose ordinary keys take a reserved place is refused" {
+  expect is_accepted(3, 1 << 53, ["ann", "bo", "cy"])
+  expect not is_accepted(3, 1 << 53, ["bo", "di"])
+}
+
+test "only a named key may be over a message's threshold" {
+  expect is_accepted(3, 1, ["ann", "cy"])
+  expect not is_accepted(3, 1, ["ann", "bo"])
+}
+
+test "a list of names has to be there, with each name once, and an empty one names nothing" {
+  named = saved.replace(`"capacity":2`, `"capacity":{"total":2,"names":["cy"]}`)
+  expect read_json(named) is some(map) and map.names.keys() == ["cy"]
+  expect read_json(named.replace(each(`"total"`, `"names"`), `"unknown"`)) is none
+  expect read_json(named.replace(`["cy"]`, each(`null`, `["cy","cy"]`))) is none
+  expect read_json(named.replace(`["cy"]`, `[]`)) is some(plain) and json.encode(plain) == saved
+}
+
+// What a release from before there were names reads a map as, before it checks the keys.
+data EarlierSnapshot is Json, Bytes {
+  capacity: Int,
+  seed: u64,
+  threshold: Int,
+  entries: Map<Int, Int>,
+}
+
+test "an earlier release refuses a map if it has names, at any rate" (names: List<u8>, size: u8) {
+  var map = SampleMap<Int, Int>.with_names(names.size + 20, 7, names.map(name => Int(name)))
+  for key in 0..each(0, Int(size)) { map.put(key, 1) }
+  expect (json.try_decode<EarlierSnapshot>(json.encode(map)) is none) == (names.size > 0)
+  expect (bytes.try_decode<EarlierSnapshot>(bytes.encode(map)) is none) == (names.size > 0)
 }
