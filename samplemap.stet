@@ -226,12 +226,8 @@ fn queue_of<K: Key + Copy + SampleKey, V>(
     }
   }
 
-  var items = List<Queued<K>>()
-  items.reserve(entries.size)
-  for key, _ in entries {
-    if not is_named(key, names) { items.push(Queued { hash: hash_of(key, seed), key }) }
-  }
-
+  var items = entries.map((key, _) => Queued { hash: hash_of(key, seed), key })
+  if not names.is_empty() { items.retain(item => not names.has(item.key)) }
   Heap.of(items, leaves_before)
 }
 
