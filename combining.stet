@@ -178,12 +178,23 @@ fn SampleMap.paired<K, V, W: Owned, R: Owned>(
   names = @names.intersection(other.names)
   var entries = Map<K, R>()
   for key, value in @entries {
+    invariant every id: K {
+      if @entries.get(id) is some(ours)
+          and not _rest.has(id)
+          and (names.has(id) or hash_of(id, @seed) < threshold) {
+        identical(entries.get(id), pair(ours, other.entries.get(id)))
+      } else {
+        not entries.has(id)
+      }
+    }
+
     if is_covered(key, hash_of(key, @seed), names, threshold)
         and pair(value, other.entries.get(key)) is some(both) {
       entries[key] = both
     }
   }
 
+  proof fits_with_fewer_names(entries, names, @entries, @names, @capacity)
   map_of(entries, names, @capacity, @seed, threshold)
 }
 
@@ -200,6 +211,7 @@ fn map_of<K: Key + Copy + Owned + SampleKey, V: Owned>(
   claim result.leftovers() <= 0
   claim identical(result.entries, old entries) and identical(result.names, old names)
 
+  proof named_keys_fit(entries, names)
   named_size = count_named(entries, names)
   queue = queue_of(entries, names, seed)
   SampleMap { capacity, seed, threshold, names, entries, named_size, queue }

@@ -43,12 +43,7 @@ pub fn SampleMap.estimate_count(self, matches: fn(K, V) -> Bool) -> Count {
   spec ordinary = @entries.count((key, value) => not @names.has(key) and matches(key, value))
   claim identical(result, Tally { named, ordinary }.estimate(@rate()))
 
-  var tally = Tally {}
-  for key, value in @entries {
-    if matches(key, value) { tally.add(is_named(key, @names)) }
-  }
-
-  tally.estimate(@rate())
+  tally(@entries, @names, matches).estimate(@rate())
 }
 
 // Estimates the sum of an amount over the population. If a few keys hold most of the sum, name
@@ -56,12 +51,8 @@ pub fn SampleMap.estimate_count(self, matches: fn(K, V) -> Bool) -> Count {
 // adds in floating point, so it may round even at a rate of 1. For an exact total, add up
 // `entries`.
 pub fn SampleMap.estimate_sum<K, V, N: Number>(self, amount_of: fn(K, V) -> N) -> Total {
-  spec of_named = @entries
-    .filter_map((key, value) => if @names.has(key) { F64(amount_of(key, value)) } else { none })
-    .sum()
-  spec of_ordinary = @entries
-    .filter_map((key, value) => if @names.has(key) { none } else { F64(amount_of(key, value)) })
-    .sum()
+  spec of_named = @kept_sum(@entries.size, true, amount_of)
+  spec of_ordinary = @kept_sum(@entries.size, false, amount_of)
   claim if @rate() == 1.0 {
     identical(result.value, of_named + of_ordinary) and result.standard_error == 0.0
   } else {
@@ -70,6 +61,9 @@ pub fn SampleMap.estimate_sum<K, V, N: Number>(self, amount_of: fn(K, V) -> N) -
 
   var named_sum = 0.0, sum = 0.0, sum_of_squares = 0.0, root_of_extremes = 0.0
   for key, value in @entries {
+    invariant identical(named_sum, @kept_sum(@entries.size - _rest.size(), true, amount_of))
+    invariant identical(sum, @kept_sum(@entries.size - _rest.size(), false, amount_of))
+
     amount = F64(amount_of(key, value))
     if is_named(key, @names) {
       named_sum += amount
@@ -95,6 +89,23 @@ pub fn SampleMap.estimate_sum<K, V, N: Number>(self, amount_of: fn(K, V) -> N) -
   Total {
     value: named_sum + sum / rate,
     standard_error: if root_of_squares == 0.0 { none } else { error },
+  }
+}
+
+// The amounts of the named keys, or of the ordinary ones, among the first `size` entries.
+spec fn SampleMap.kept_sum<K, V, N: Number>(
+  self,
+  size: Int,
+  named: Bool,
+  amount_of: fn(K, V) -> N,
+) -> F64 {
+  if size <= 0 or size > @entries.size { return 0.0 }
+  earlier = @kept_sum(size - 1, named, amount_of)
+  key = @entries.key_at(size - 1)
+  if @names.has(key) == named {
+    earlier + F64(amount_of(key, @entries.value_at(size - 1)))
+  } else {
+    earlier
   }
 }
 
@@ -132,8 +143,10 @@ pub fn SampleMap.compare<K, V, W: Owned>(self, other: SampleMap<K, W>) -> Overla
   claim if succeeds and result.similarity is some(similarity) { 0.0 <= similarity <= 1.0 }
 
   threshold = @shared_threshold(other)
-  (only_first, both) = @tally_against(other, threshold)
-  (only_second, _) = other.tally_against(self, threshold)
+  names = @names.intersection(other.names)
+  only_first = @tally_missing_from(other, names, threshold)
+  only_second = other.tally_missing_from(self, names, threshold)
+  both = @tally_shared_with(other, names, threshold)
   rate = rate_under(threshold)
   Overlap {
     only_first: only_first.estimate(rate),
@@ -143,22 +156,43 @@ pub fn SampleMap.compare<K, V, W: Owned>(self, other: SampleMap<K, W>) -> Overla
   }
 }
 
-// Counts the keys of this map that a join covers: those that the other lacks, and those that it
-// has.
-fn SampleMap.tally_against<K, V, W: Owned>(
+fn SampleMap.tally_missing_from<K, V, W: Owned>(
   self,
   other: SampleMap<K, W>,
+  names: Set<K>,
   threshold: Threshold,
-) -> (Tally, Tally) {
-  var missing = Tally {}, shared = Tally {}
-  for key, _ in @entries {
-    named = is_named(key, @names) and is_named(key, other.names)
-    if named or hash_of(key, @seed) < threshold {
-      if other.entries.has(key) { shared.add(named) } else { missing.add(named) }
-    }
+) -> Tally {
+  proved require @seed == other.seed and threshold == min(@threshold, other.threshold)
+  proved require every key: K { names.has(key) == (@names.has(key) and other.names.has(key)) }
+  claim result == @tally_with(other, key => other.get(key) is :absent)
+
+  tally(@entries, names, (key, _) => {
+    is_covered(key, hash_of(key, @seed), names, threshold) and not other.entries.has(key)
+  })
+}
+
+fn SampleMap.tally_shared_with<K, V, W: Owned>(
+  self,
+  other: SampleMap<K, W>,
+  names: Set<K>,
+  threshold: Threshold,
+) -> Tally {
+  proved require @seed == other.seed and threshold == min(@threshold, other.threshold)
+  proved require every key: K { names.has(key) == (@names.has(key) and other.names.has(key)) }
+  claim result == @tally_with(other, key => other.get(key) is :kept(_))
+
+  // Without names, a key that both maps keep is under both thresholds, and needn't be hashed.
+  has_no_names = @names.is_empty() and other.names.is_empty()
+  prove every key, _ in @entries { (other.get(key) is :kept(_)) == other.entries.has(key) }
+
+  prove every key, _ in @entries {
+    if has_no_names and other.entries.has(key) { hash_of(key, @seed) < threshold }
   }
 
-  (missing, shared)
+  tally(@entries, names, (key, _) => {
+    other.entries.has(key)
+      and (has_no_names or is_covered(key, hash_of(key, @seed), names, threshold))
+  })
 }
 
 // This map's keys that pass a test: those that both maps name, and the rest under both thresholds.
@@ -178,33 +212,47 @@ spec fn SampleMap.tally_with<K, V, W: Owned>(
 }
 
 fn similarity_of(only_first: Tally, both: Tally, only_second: Tally, rate: F64) -> F64? {
+  proved require 1e-16 <= rate <= 1.0
+  claim if result is some(similarity) { 0.0 <= similarity <= 1.0 }
+
   // With only ordinary keys the rate cancels out, and dividing by it would just add rounding.
   if only_first.named + both.named + only_second.named == 0 {
     either = only_first.ordinary + both.ordinary + only_second.ordinary
     return if either == 0 { none } else { F64(both.ordinary) / F64(either) }
   }
 
+  ours = only_first.estimate(rate).value
   shared = both.estimate(rate).value
-  shared / (only_first.estimate(rate).value + shared + only_second.estimate(rate).value)
+  theirs = only_second.estimate(rate).value
+  proof share_is_a_fraction(ours, shared, theirs)
+  shared / (ours + shared + theirs)
 }
 
 // How many kept keys of each kind have been counted.
-data Tally { named: Size = 0, ordinary: Size = 0 }
+data Tally { named: Size, ordinary: Size }
 
-fn Tally.add(edit self, named: Bool) {
-  if named { @named += 1 } else { @ordinary += 1 }
+fn tally<K: Key, V>(entries: Map<K, V>, names: Set<K>, passes: fn(K, V) -> Bool) -> Tally {
+  ordinary = entries.count((key, value) => not is_named(key, names) and passes(key, value))
+  if names.is_empty() { return Tally { named: 0, ordinary } }
+  Tally { named: entries.count((key, value) => names.has(key) and passes(key, value)), ordinary }
 }
 
 fn Tally.estimate(self, rate: F64) -> Count {
+  spec all = F64(@named + @ordinary)
   spec scaled = scaled_count(@ordinary, rate)
-  claim identical(result.value, F64(@named) + scaled.value)
-    and identical(result.low, F64(@named) + scaled.low)
-    and identical(result.high, F64(@named) + scaled.high)
   claim if rate == 1.0 {
-    result.value == F64(@named + @ordinary)
-      and result.low == result.value
-      and result.high == result.value
+    result.value == all and result.low == all and result.high == all
+  } else {
+    identical(result.value, F64(@named) + F64(@ordinary) / rate)
+      and identical(result.low, F64(@named) + scaled.low)
+      and identical(result.high, F64(@named) + scaled.high)
   }
+
+  claim if 1e-16 <= rate <= 1.0 {
+    0.0 <= result.value <= 1e40 and (@named == 0 or result.value >= 1.0)
+  }
+
+  if rate == 1.0 { return scaled_count(@named + @ordinary, rate) }
 
   named = F64(@named)
   ordinary = scaled_count(@ordinary, rate)
@@ -220,7 +268,7 @@ fn rate_under(threshold: Threshold) -> F64 {
 
 // The range allows for half a kept key more at each end (a continuity correction). Keys are kept
 // whole, so without that it would miss far too often when only a few were kept or evicted.
-fn scaled_count(kept: Size, rate: F64) -> Count {
+fn scaled_count(kept: Int, rate: F64) -> Count {
   claim if rate == 1.0 {
     result.value == F64(kept) and result.low == F64(kept) and result.high == F64(kept)
   } else {

@@ -9,7 +9,7 @@ pub module
 
 must only panic explicitly
 
-part combining, estimates, sending, proofs/union
+part combining, estimates, sending, proofs/places, proofs/similarity, proofs/union
 
 import ./hashing { Hash, hash_limit, hash_of }
 
@@ -189,15 +189,22 @@ fn SampleMap.admit(edit self, key: K, hash: Hash, take value: V) -> Bool {
   claim @leftovers() <= (old self).leftovers()
 
   @entries[key] = value
+  proof named_keys_fit(@entries, @names)
   if is_named(key, @names) {
     @named_size += 1
     return true
   }
 
   // The place of a named key that's absent stays reserved.
+  spec full = @entries
   room = @capacity - (@names.size - @named_size)
   @queue.push(Queued { hash, key }, leaves_before)
   evict(edit @entries, edit @queue, edit @threshold, room, proof_only(@names), proof_only(@seed))
+  prove if @threshold != old @threshold {
+    count_up_to(full, @names, @seed, @threshold) == count_ordinary(full, @names)
+  }
+
+  prove if @threshold != old @threshold { all_under(full, @names, @seed, @threshold + 1) }
   hash < @threshold
 }
 
