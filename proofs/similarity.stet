@@ -6,12 +6,4 @@ proof fn share_is_a_fraction(ours: F64, shared: F64, theirs: F64) {
   require 0.0 <= ours <= 1e40, 0.0 <= shared <= 1e40, 0.0 <= theirs <= 1e40
   require ours >= 1.0 or shared >= 1.0 or theirs >= 1.0
   claim 0.0 <= shared / (ours + shared + theirs) <= 1.0
-
-  sum_is_no_less(ours, shared)
-  sum_is_no_less(ours + shared, theirs)
-}
-
-proof fn sum_is_no_less(a: F64, b: F64) {
-  require 0.0 <= a <= 1e50, 0.0 <= b <= 1e50
-  claim a + b >= a and a + b >= b
 }
