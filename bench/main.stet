@@ -21,6 +21,31 @@ fn counted(first_customer: Int, capacity: Int) -> SampleMap<Int, Int> {
   map
 }
 
+fn time_names(count: Int) {
+  Console.print("{count} names, and room for 1000 other keys")
+  names = List.filled_by(count, i => i)
+  var map = SampleMap<Int, Int>.with_names(count + 1000, 7, names)
+  timed("{events} updates", () => {
+    for event in 0..events {
+      map.update(event % customers, 0, (edit seen) => { seen += 1 })
+    }
+  })
+
+  // A rebuild of the queue visits every name, so this is slow if those are frequent.
+  keys = map.entries.keys().filter(key => not map.names.has(key))
+  timed("1000000 removals and puts", () => {
+    for _ in 0..1000 {
+      for key in keys {
+        map.remove(key)
+        map.put(key, 1)
+      }
+    }
+  })
+
+  merged = timed("merge", () => map.merge(map, (x, y) => x + y))
+  Console.print("  size {merged.estimate_size().value.to_fixed(0)}, really {customers}")
+}
+
 fn main() {
   for capacity in [1000, 100_000, 1_000_000] {
     Console.print("capacity {capacity}")
@@ -37,4 +62,6 @@ fn main() {
     Console.print("  union {merged.estimate_size().value.to_fixed(0)}, really 15000000")
     Console.print("  join {joined.estimate_size().value.to_fixed(0)}, really 5000000")
   }
+
+  time_names(100_000)
 }
