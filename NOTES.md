@@ -26,6 +26,7 @@ None.
 - Subtracting takes away keys, not amounts.
 - A map's names never change. A combination with a map that has none, even an empty one, names nothing.
 - A message has no checksum, since its format can't change. The transport has to protect it.
+- A message that lists a name twice is refused. One with an empty list of names is read as a map with none.
 - While the rate is under 1, a count's range is the named keys that match, plus a 95% score interval for the ordinary ones that allows for half a kept key more at each end. `low` is never below the number of keys that were kept, and is 0 if none was.
 - A sum is an estimate in floating point, and may round even at a rate of 1, as it does with cents or above 2^53. For an exact total, add up the entries. It's infinite if the running total of the named or the ordinary keys overflows an F64, and NaN if the two overflow in opposite directions.
 - `estimate_sum`'s standard error is 0 at a rate of 1. Otherwise it's none only if every kept ordinary key's amount is 0, and not if they merely cancel out.

@@ -31,17 +31,43 @@ fn main() {
 
 demo/main.stet is a longer program, and bench/main.stet times the package.
 
+## Keys that you name
+If a few large accounts hold most of your revenue, a sample usually misses them. Name them, and the map always keeps them, and samples the *ordinary* keys in the places that are left:
+
+```stet
+import acme/samplemap { SampleMap }
+
+fn main() {
+  large_accounts = List.filled_by(200, i => i + 1)  // Every service uses the same list.
+
+  // This fails with TooManyNames if the names leave no place for an ordinary key.
+  var spent = SampleMap<Int, Int>.with_names(1000, 7, large_accounts)
+  for customer in 1..=100_000 { spent.put(customer, 10_000_000 / customer) }
+
+  total = spent.estimate_sum((_, dollars) => dollars)
+  Console.print("about ${total.value.round()}")
+}
+```
+
+The true total is $120,851,629. This estimates $115 million, with a standard error of $6 million. Without names, the same capacity gives $133 million, with a standard error of $77 million.
+
+- **Share the list as you share the seed.** A combination names only the keys that both maps name. A key that just one names is ordinary in the result, and is lost unless its hash is under the result's threshold.
+- **Choose the list without regard to hashes,** such as from last year's accounts. Names picked from a sample with the same seed bias the estimates.
+- **Each name reserves one place** of the capacity, whether or not its key is present. The ordinary keys are kept just as a map with only the remaining places would keep them, and the threshold and the rate are theirs.
+- **A named key is never outside the sample.** It's absent until it's set, and again after it's removed, and it stays named. In an estimate it stands for itself alone, and adds nothing to a range's width or to a standard error.
+
 ## Calls
-The *population* is what an ordinary Map would hold after the same calls. A map *covers* the keys whose hashes are under its threshold.
+The *population* is what an ordinary Map would hold after the same calls. A map *covers* its named keys, and the ordinary ones whose hashes are under its threshold.
 
 | Call | What it does |
 |-|-|
 | `new(capacity, seed)` | Makes an empty map, which covers every key until it overflows. |
+| `with_names(capacity, seed, names)` | The same, with a list of keys that it always covers. Order and repeats don't matter. Fails with `TooManyNames` unless there are fewer names than `capacity`. |
 | `update(key, start, change)`, `put(key, value)` | Changes or sets a value. Returns false if the key is outside the sample. |
 | `get(key)`, `remove(key)` | Returns `:kept(value)`, `:absent` or `:outside`. |
 | `retain(keep)` | Removes the keys that fail a test. |
-| `covers(key)`, `rate()` | Whether a key is covered, and the share of all keys that are. |
-| `entries`, `capacity`, `seed`, `threshold` | Fields that you can read. `entries` is a Map of the kept keys. |
+| `covers(key)`, `rate()` | Whether a key is covered, and the share of ordinary keys that are. |
+| `entries`, `names`, `capacity`, `seed`, `threshold` | Fields that you can read. `entries` is a Map of the kept keys, named ones included, and `names` is a Set. |
 | `a.merge(b, combine)` | The keys of either map. `combine` gets the two values of a key that's in both. |
 | `a.join(b)`, `a.left_join(b)` | The keys of both maps, or of `a`, each with a pair of values. |
 | `a.subtract(b)` | The keys of `a` that `b`'s population lacks, with their values unchanged. |
@@ -49,12 +75,34 @@ The *population* is what an ordinary Map would hold after the same calls. A map 
 | `estimate_sum(amount_of)` | A sum over the population, in floating point, with its standard error. |
 | `a.compare(b)` | Counts of the keys in each population alone and in both, and their Jaccard similarity. |
 
-- **Combining** makes a new map with `a`'s capacity and the lower threshold. A merge that doesn't fit goes below that threshold, only as far as it must. To lose nothing, merge into an empty map that has room. Each call on two maps fails with `SeedMismatch` if their seeds differ.
+- **Combining** makes a new map with `a`'s capacity, the lower threshold and the names that both maps have. A merge whose ordinary keys don't fit their places goes below that threshold, only as far as it must. To lose nothing, merge into an empty map that has room and the same names. `compare` counts keys as a join covers them, and its similarity is the estimate for both over the sum of its three estimates. Each call on two maps fails with `SeedMismatch` if their seeds differ.
 - **Subtracting** takes away keys, not amounts. For a difference of amounts, use `left_join` and subtract in each pair.
-- **Sending.** `json.encode` and `bytes.encode` write a map, and their decoders read it, if they can write its keys and values. What's written includes the seed, and won't change between releases. It has no checksum, so your transport has to protect it. A message that has lost an entry can still be accepted, and the map then calls that key absent.
-- **Estimates** from n kept keys are typically off by one part in √n. A count is exact while the rate is 1. After that, its range holds for at least 94% of seeds, however few of its keys were kept or evicted. The worst case measured is 94.5%, for one key of two in a map with room for one, and a small group's range often holds for 98% or more.
-- **Sums** are estimates in floating point, and may round even at a rate of 1, where ten amounts of 0.10 come to 0.9999999999999999 with a standard error of 0. For an exact total of the kept keys, add up `entries` yourself. If a few keys hold most of a sum, the sample usually misses them, and then the sum and its standard error are both too low.
-- **Cost.** A key outside the sample costs one hash, about 10 ns for an Int. A Str that you pass for a Text key is copied first. Admitting or removing one takes O(log capacity) time, amortized. Memory follows the most keys that the map has held, even during a merge with a far larger one.
+- **Sending.** `json.encode` and `bytes.encode` write a map, and their decoders read it, if they can write its keys and values. What's written includes the seed and the names, and won't change between releases (see "Messages"). It has no checksum, so your transport has to protect it. A message that has lost an entry can still be accepted, and the map then calls that key absent.
+- **Estimates** from n kept ordinary keys are typically off by one part in √n. A count is exact while the rate is 1. After that, its range holds for at least 94% of seeds, however few of its keys were kept or evicted. The worst case measured is 94.5%, for one key of two in a map with room for one, and a small group's range often holds for 98% or more.
+- **Sums** are estimates in floating point, and may round even at a rate of 1, where ten amounts of 0.10 come to 0.9999999999999999 with a standard error of 0. For an exact total of the kept keys, add up `entries` yourself. If a few keys hold most of a sum and you don't name them, the sample usually misses them, and then the sum and its standard error are both too low.
+- **Cost.** A key outside the sample costs one hash, about 10 ns for an Int, and a lookup in the names if there are any. A Str that you pass for a Text key is copied first. Admitting or removing one takes O(log capacity) time, amortized. Memory follows the names and the most keys that the map has held, even during a merge with a far larger one.
+
+## Messages
+A map is a record of `capacity`, `seed`, `threshold` and `entries`. With no names, `capacity` is a number. With names, it's a record of `total`, which is the capacity, and `names`, which lists each name once, present or not, in any order. `entries` has the named keys that are present, among the others. In JSON:
+
+```json
+{"capacity":2,"seed":7,"threshold":9007199254740992,"entries":[[6,70]]}
+{"capacity":{"total":5,"names":[2,6]},"seed":7,"threshold":9007199254740992,"entries":[[6,70]]}
+```
+
+The bytes have the same records, fields and lists, in Stet's binary format (`stet doc BYTES.binary`), and nothing else marks which kind of `capacity` it is. An empty map with a capacity of 2 and a seed of 7 that names 6 is this, in hex:
+
+```text
+84 91a5 c1ba e9ec abed    a record: capacity, threshold, seed, entries
+  82 2d96 6a97            a record: total, names
+    02  61 06             2, and a list of one name, 6
+  1e 00000000000020       2^53
+  07  60                  7, and no entries
+```
+
+A reader refuses a message whose names leave no ordinary place, whose ordinary keys outnumber their places, or that has an ordinary key which isn't under its threshold.
+
+A release from before there were names refuses a map that has any, in both forms, since its `capacity` isn't a number. So upgrade the readers before you give a writer names. If your project has recorded a map with `stet accept`, `stet check` will ask you to confirm that old data reads as it did, which it does.
 
 ## Keys and seeds
 Text, Int, u32, u64, `uuid.Uuid` and pairs of keys work as they are. For a type of your own, add each field that `==` compares:
@@ -79,25 +127,27 @@ A key's hash won't change between releases. Start with a state of 0. For each pa
 
 ## What's proved
 - **Histories.** After any series of `update`, `put`, `remove` and `retain`, a kept key has its whole history, a key that's called absent really is, and only a key that isn't covered is called outside.
-- **The threshold** never rises, and removals leave it where it is. It drops only when a new key arrives at a full map, and then only the keys with the largest hash leave. So no key is turned away until the population outgrows the capacity.
-- **Size.** A map never has more keys than its capacity. Removed keys wait in a queue to be forgotten, and never outnumber the capacity, or the most keys that the map has held. That counts keys, and not bytes.
-- **Samples line up.** If a map keeps a key, so does each map with the same seed that has it in its population, unless that map's threshold is lower.
-- **Combining.** `merge`, `join`, `left_join`, `subtract` and `compare` fail exactly when the seeds differ. For each key that they cover, the first four give what the whole populations would. They use the lower threshold, and a merge goes below it only as far as it has to.
-- **Comparing.** `compare` counts exactly the keys that both maps cover, and its similarity is the share of those that both have, from 0 to 1.
-- **Estimates.** The rate is the threshold over 2^53, to 15 digits, and is 1 only if the threshold is 2^53. At any rate, the value of each count or sum is that of the kept keys, divided by the rate in floating point. At a rate of 1, a count's three numbers are exact, and a sum's standard error is 0. At lower rates, ranges and standard errors are only tested.
+- **Names.** `with_names` fails exactly when the names leave no ordinary place. A map names just the keys in its list, and that never changes. After any series of calls, each of them is covered, and has exactly what the population has.
+- **The threshold** never rises, and removals leave it where it is. It drops only when a new ordinary key finds the ordinary places full, and then only the ordinary keys with the largest hash leave. So no key is turned away until the population's ordinary keys outgrow their places.
+- **Size.** A map never has more keys than its capacity, named ones included, and its ordinary keys never take a reserved place. Removed keys wait in a queue to be forgotten, and never outnumber the capacity, or the most keys that the map has held. That counts keys, and not bytes.
+- **Samples line up.** If a map keeps a key, so does each map with the same seed that has it in its population, unless that map's threshold is lower, or only the first map names the key.
+- **Combining.** `merge`, `join`, `left_join`, `subtract` and `compare` fail exactly when the seeds differ. For each key that they cover, the first four give what the whole populations would. They name just the keys that both maps name, and use the lower threshold, and a merge goes below it only as far as it has to.
+- **Comparing.** `compare` counts exactly the keys that both maps name or that are under both thresholds. Its similarity is from 0 to 1, and is the estimate for both over the sum of the three. If it counted no named key, the rate is left out of that division.
+- **Estimates.** The rate is the threshold over 2^53, to 15 digits, and is 1 only if the threshold is 2^53. At any rate, the value of each count or sum is that of the named keys, plus that of the kept ordinary keys divided by the rate, in floating point. At a rate of 1, a count's three numbers are exact, and a sum's standard error is 0. At lower rates, ranges and standard errors are only tested.
 - **The hash** of a Text, a Str, an Int, a u32, a u64, a UUID or a pair of Texts follows the definition above, at any length. That relies on std's definitions of SipHash and of a number's or a UUID's bytes. Other pairs, and records, are only tested.
-- **Sending.** A map is rebuilt unchanged from the four fields that it writes. Once those are decoded, a map is accepted exactly when its keys fit its capacity and are under its threshold. That can't detect an entry that was dropped or altered on the way. Turning the fields into JSON or bytes and back is only tested.
+- **Sending.** A map is rebuilt unchanged from the four fields that it writes, names included. Once those are decoded, a map is accepted exactly when its names leave a place, and its ordinary keys fit their places and are under its threshold. That can't detect an entry that was dropped or altered on the way. Turning the fields into JSON or bytes and back is only tested.
 
 The proofs are about calls that return, and don't cover every type or closure. What's said of whole populations, and of rebuilding a map, is proved for Text keys with lists of events (proved.stet). `compare` and `estimate_count` are proved for a sample type that the prover supplies, and the rest for the types and closures that proved.stet, the demo and the benchmark use. That your own key adds a part is proved with your program.
 
 ## What's only tested
 - The hash's even spread, and its values, against a separate implementation, for keys of up to 100,000 bytes.
 - The estimates, against answers worked out by hand, including refunds, amounts that cancel out, and tiny and huge ones. Their bias and ranges are tested over a thousand seeds or more, for single maps, merges and comparisons.
+- That a map with names has the threshold, ordinary keys and standard error of a smaller map without them, and that the ends of its ranges are that map's plus the named keys (tests/naming.tests).
 - Each range and standard error, against its formula, at about 1,700 rates from 2^-53 to 1 and at generated ones (tests/rates.tests).
 - That a count's range holds for at least 94% of seeds. The chance is worked out across the same span of rates, for groups with few keys kept or evicted, and measured on maps of up to five keys.
-- The exact JSON and bytes of a map, for each kind of key (tests/formats.tests), and the refusal of a message that's cut short or lacks a field.
-- That the bytes which a call allocates are limited by the map's capacity, and that removals seldom rebuild the queue. Times are only measured, by the benchmark.
+- The exact JSON and bytes of a map, for each kind of key, and with names for Ints, Texts and records (tests/formats.tests), and the refusal of a message that's cut short or lacks a field. That an earlier release refuses names is tested with a copy of the record that it reads.
+- That the bytes which a call allocates are limited by the map's capacity, and that removals seldom rebuild the queue, even with 100,000 names. Times are only measured, by the benchmark.
 
-tests/model.tests also runs generated steps, combinations and comparisons against a model of the whole population, with colliding hashes.
+tests/model.tests also runs generated steps, combinations and comparisons against a model of the whole population, with colliding hashes and differing names.
 
 One thing is checked at run time: `update` panics if it can't find the key that it has just found or admitted.
