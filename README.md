@@ -146,6 +146,7 @@ The proofs are about calls that return, and don't cover every type or closure. W
 - Each range and standard error, against its formula, at about 1,700 rates from 2^-53 to 1 and at generated ones (tests/rates.tests).
 - That a count's range holds for at least 94% of seeds. The chance is worked out across the same span of rates, for groups with few keys kept or evicted, and measured on maps of up to five keys.
 - The exact JSON and bytes of a map, for each kind of key, and with names for Ints, Texts and records (tests/formats.tests), and the refusal of a message that's cut short or lacks a field. That an earlier release refuses names is tested with a copy of the record that it reads.
+- That a new program can add the package (test/import.sh).
 - That the bytes which a call allocates are limited by the map's capacity, and that removals seldom rebuild the queue, even with 100,000 names. Times are only measured, by the benchmark.
 
 tests/model.tests also runs generated steps, combinations and comparisons against a model of the whole population, with colliding hashes and differing names.

@@ -24,38 +24,38 @@ pub data Reserved<K: Key> { total: Capacity, names: Set<K> }
 
 pub Places<K: Key + Json> is Json { tag = :untagged }
 
-// Bytes has no option to leave out a case's name, so this does that by hand.
+// How a Reserved starts in bytes: a record of two fields, and the numbers for `total` and `names`.
+const reserved_header: [u8; 5] = [0x82, 0x2d, 0x96, 0x6a, 0x97]
+
+// Bytes has no option to leave out a case's name, so this does that by hand. It also writes the
+// Reserved by hand, since `stet add` can't prove that std's code for a record doesn't panic here.
 pub Places<K: Key + Bytes<For>> is Bytes {
   fn put_to(self, edit out: bytes.Out, depth: Levels) {
     match self {
-      :plain(capacity) => write<For, Capacity>(capacity, edit out, depth)
-      :reserved(reserved) => write<For, Reserved<K>>(reserved, edit out, depth)
+      :plain(capacity) => out.put_int(capacity)
+      :reserved(reserved) => {
+        out.put_record(reserved_header)
+        out.put_int(reserved.total)
+        Bytes<For>.put_to(reserved.names, edit out, depth)
+      }
     }
   }
 
   fn get_from<I: format.Reader of bytes.In>(edit input: I, depth: Levels) -> Places<K>? {
-    if try input.own((edit own) => is_at_record(own)) {
-      :reserved(try read<For, Reserved<K>, I>(edit input, depth))
-    } else {
-      :plain(try read<For, Capacity, I>(edit input, depth))
-    }
+    has_names = try input.own((edit own) => skip_reserved_header(edit own))
+    total = try Capacity.of(try input.int())
+    if not has_names { return :plain(total) }
+    names: Set<K>? = Bytes<For>.get_from(edit input, depth)
+    :reserved(Reserved { total, names: try names })
   }
 }
 
-fn is_at_record(input: bytes.In) -> Bool {
+// Returns false, and reads nothing, if what comes next isn't a Reserved.
+fn skip_reserved_header(edit input: bytes.In) -> Bool {
   var ahead = copy input
-  ahead.names() is not none
-}
-
-fn write<For: bytes.Use, T: Bytes<For>>(value: T, edit out: bytes.Out, depth: Levels) {
-  value.put_to(edit out, depth)
-}
-
-fn read<For: bytes.Use, T: Bytes<For>, I: format.Reader of bytes.In>(
-  edit input: I,
-  depth: Levels,
-) -> T? {
-  T.get_from(edit input, depth)
+  if ahead.names() != reserved_header[1..] { return false }
+  _ = input.names()
+  true
 }
 
 pub SampleMap<K, V: Owned + Copy> is StandIn {

@@ -144,3 +144,12 @@ test "an earlier release refuses a map if it has names, at any rate" (names: Lis
   expect (json.try_decode<EarlierSnapshot>(json.encode(map)) is none) == (names.size > 0)
   expect (bytes.try_decode<EarlierSnapshot>(bytes.encode(map)) is none) == (names.size > 0)
 }
+
+test "bytes with any other header for the names are refused" {
+  var message = bytes.encode(Visits.with_names(2, 7, ["ann"]))
+  expect read_bytes(message) is not none
+
+  // The map's own header takes nine bytes, and this one the next five.
+  message[each(9..14)] ^= 1
+  expect read_bytes(message) is none
+}
