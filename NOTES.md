@@ -1,7 +1,11 @@
 # Notes
 
 ## Open questions
-None.
+**Should a map whose rate is under 1 take a new name?** The ticket for `add_name` asks for any kept or absent key to be named, though each of its cases adds a name at a rate of 1. Under that rate it clashes with the rules below, so the call fails with `AlreadySampling`, and you still have to replay.
+- A key outside the sample may have missed updates, so naming it would break rules 1, 3 and 13.
+- Naming just the covered keys would break rule 10. Each stood for 1 / rate keys and would now stand for itself alone, so nothing would stand for the ones that were refused. With 10,000 customers who spend 10,000,000 / i, a capacity of 1,000 and the top 200 asked for, the range for those 200 held for 0 of 1,000 seeds, and the sum averaged 46% of the truth. With 1,010 customers, at a rate of 0.99, it held for 106.
+
+To allow covered keys, either rule 10 has to give way, or a late name has to keep its weight, which changes rule 13 and the messages.
 
 ## Rules that must always hold
 1. A kept key has never missed an update.
@@ -16,15 +20,18 @@ None.
 10. A count's range holds the true number for at least 94% of seeds, however few of its keys were kept or evicted.
 11. A count is exact while the rate is 1.
 12. Each kept ordinary key stands for 1 / rate keys, at any rate.
-13. A named key is never outside the sample, never misses an update, and counts as itself alone in every estimate.
+13. A named key is never evicted or outside the sample, never misses an update, and counts as itself alone in every estimate.
 14. A map with no names gives the answers that it did before there were names, at the same speed.
+15. A map's names can grow, but none is ever dropped from it. Whether it takes a name never depends on a hash.
+16. A call that fails leaves the map as it was.
 
 ## Other rules
 - Ordinary keys with the same hash are evicted together, so a map can have fewer keys than its capacity just after an eviction.
 - A key that's removed and then updated starts a new history.
 - A merge treats its maps as separate streams of events. Merging the same map in twice counts it twice, and a key that's removed from one map still comes from the other.
 - Subtracting takes away keys, not amounts.
-- A map's names never change. A combination with a map that has none, even an empty one, names nothing.
+- A combination with a map that has no names, even an empty one, names nothing.
+- If a new name would leave no ordinary place and the rate is also under 1, the failure is `TooManyNames`, since a replay at that capacity would fail too.
 - A message has no checksum, since its format can't change. The transport has to protect it.
 - A message that lists a name twice is refused. One with an empty list of names is read as a map with none.
 - While the rate is under 1, a count's range is the named keys that match, plus a 95% score interval for the ordinary ones that allows for half a kept key more at each end. `low` is never below the number of keys that were kept, and is 0 if none was.
