@@ -32,6 +32,13 @@ TooManyNames is Shown {
   fn text(self) -> LogLine { "the names leave no place for an ordinary key" }
 }
 
+// A map whose rate is under 1 takes no new names. `add_name` says why.
+pub data AlreadySampling {}
+
+AlreadySampling is Shown {
+  fn text(self) -> LogLine { "the map's rate is under 1, so it's too late to name a key" }
+}
+
 pub type SampleMap<K: Key + Copy + Owned + SampleKey, V: Owned> {
   pub readonly capacity: Capacity,
   pub readonly seed: u64,
@@ -46,8 +53,8 @@ pub type SampleMap<K: Key + Copy + Owned + SampleKey, V: Owned> {
   // How many of the entries are named.
   named_size: Size,
 
-  // Has every kept ordinary key, with the largest hash on top. A removed key stays here until it
-  // reaches the top or the queue is rebuilt.
+  // Has every kept ordinary key, with the largest hash on top. A key that's removed or named stays
+  // here, as a *leftover*, until it reaches the top or the queue is rebuilt.
   queue: Heap<Queued<K>>,
 }
   claim @entries.size <= @capacity
@@ -59,9 +66,12 @@ pub type SampleMap<K: Key + Copy + Owned + SampleKey, V: Owned> {
     @threshold <= old @threshold and @seed == old @seed and @capacity == old @capacity
   }
 
-  claim every method { identical(@names, old @names) }
+  claim every method {
+    every key in old @names { @names.has(key) }
+  }
+  claim every method except [add_name] { identical(@names, old @names) }
 
-  // The queue's leftovers from removals never outnumber the capacity, or the most keys ever kept.
+  // The queue's leftovers never outnumber the capacity, or the most keys ever kept.
   claim @leftovers() <= @capacity
   claim every method { @leftovers() <= max((old self).leftovers(), @entries.size) }
 
@@ -93,6 +103,27 @@ pub fn SampleMap.with_names(capacity: Capacity, seed: u64, names: [K]) -> Sample
   distinct_names = Set.of(names)
   if distinct_names.size >= capacity { fail TooManyNames {} }
   map_of(Map(), distinct_names, capacity, seed, hash_limit)
+}
+
+// Names one more key. A kept key takes its own place along. An absent one stays absent, and
+// reserves a place, which may evict ordinary keys. Naming a key again changes nothing.
+//
+// A new name is refused once the rate is under 1. A key that's outside may have missed updates. One
+// that's covered is in the sample for 1 / rate keys, and as a name it would stand for itself alone,
+// so taking just those would make the estimates too low.
+pub fn SampleMap.add_name(edit self, key: K) fails TooManyNames | AlreadySampling {
+  if @names.has(key) { return }
+  if @names.size + 1 >= @capacity { fail TooManyNames {} }
+  if @threshold < hash_limit { fail AlreadySampling {} }
+
+  @names.add(key)
+  if @entries.has(key) {
+    @named_size += 1
+    tidy(edit @queue, @entries, @names, @named_size, @seed)
+  } else {
+    room = @capacity - (@names.size - @named_size)
+    evict(edit @entries, edit @queue, edit @threshold, room, @names, proof_only(@seed))
+  }
 }
 
 // Whether the key is named, or its hash is under the threshold. Once that's false, it stays false.
@@ -199,7 +230,7 @@ fn SampleMap.admit(edit self, key: K, hash: Hash, take value: V) -> Bool {
   spec full = @entries
   room = @capacity - (@names.size - @named_size)
   @queue.push(Queued { hash, key }, leaves_before)
-  evict(edit @entries, edit @queue, edit @threshold, room, proof_only(@names), proof_only(@seed))
+  evict(edit @entries, edit @queue, edit @threshold, room, @names, proof_only(@seed))
   prove if @threshold != old @threshold {
     count_up_to(full, @names, @seed, @threshold) == count_ordinary(full, @names)
   }
@@ -208,7 +239,7 @@ fn SampleMap.admit(edit self, key: K, hash: Hash, take value: V) -> Bool {
   hash < @threshold
 }
 
-// Rebuilds the queue once its removed keys outnumber the entries, which keeps it within twice the
+// Rebuilds the queue once its leftovers outnumber the entries, which keeps it within twice the
 // capacity. A rebuild visits the named entries too, so doing it any sooner would be slow.
 fn tidy<K: Key + Copy + Owned + SampleKey, V>(
   edit queue: Heap<Queued<K>>,
@@ -245,7 +276,7 @@ fn evict<K: Key + Owned + SampleKey, V>(
   edit queue: Heap<Queued<K>>,
   edit threshold: Threshold,
   room: Int,
-  names: ProofOnly<Set<K>>,
+  names: Set<K>,
   seed: ProofOnly<u64>,
 ) {
   spec named = (old entries).count((key, _) => names.has(key))
@@ -285,7 +316,10 @@ fn evict<K: Key + Owned + SampleKey, V>(
     proof heap_root_is_minimum(queue.items(), leaves_before)
     prove all_under(entries, names, seed, top.hash + 1)
     prove count_up_to(entries, names, seed, top.hash) == count_ordinary(entries, names)
-    if entries.swap_remove(top.key) is not none { threshold = top.hash }
+    if not is_named(top.key, names) and entries.swap_remove(top.key) is not none {
+      threshold = top.hash
+    }
+
     _ = queue.pop(leaves_before)
   }
 }
@@ -335,7 +369,7 @@ spec fn is_queue_for<K: Key + SampleKey, V>(
 ) -> Bool {
   is_heap(queue.items(), leaves_before)
     and (every item in queue.items() {
-      item.hash == hash_of(item.key, seed) and item.hash < threshold and not names.has(item.key)
+      item.hash == hash_of(item.key, seed) and item.hash < threshold
     })
     and every key, _ in entries {
       names.has(key) or any item in queue.items() { item.key == key }
@@ -352,7 +386,7 @@ spec fn count_up_to<K: Key + SampleKey, V>(
   entries.count((key, _) => not names.has(key) and hash_of(key, seed) <= limit)
 }
 
-// How many removed keys are still in the queue.
+// How many of the queue's items are left over from keys that were removed or named.
 spec fn SampleMap.leftovers(self) -> Int { @queue.size - (@entries.size - @named_size) }
 
 // Whether each other key that's still covered has the value that it had before, or is still absent.
