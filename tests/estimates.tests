@@ -258,6 +258,27 @@ test "estimates from two maps are unbiased, and their ranges hold, when their li
   for trial in [only_first, both, only_second, either] { expect trial.is_fair() }
 }
 
+// The names are chosen without regard to hashes, so the map mustn't choose among them by theirs. It
+// has room when they're asked for, or is just full, or has overflowed by a little or a lot.
+test "estimates are unbiased, and their ranges hold, whenever keys are asked to be named" {
+  seen = each(50, 100, 105, 400)
+  var asked = Trial { truth: 40.0 }, all = Trial { truth: 400.0 }
+  for seed in 0..1000 {
+    var map = spending(0, seen, 100, u64(seed))
+    for id in 0..400 by 10 {
+      map.add_name(id) catch _ {}
+    }
+
+    for id in seen..400 { map.put(id, id % 10) }
+    asked.add(map.estimate_count((id, _) => id % 10 == 0))
+    all.add(map.estimate_size())
+  }
+
+  // A group that's all named is exact, so its range always holds.
+  expect 0.975 < asked.total / 1000.0 / asked.truth < 1.025 and asked.hits >= 940
+  expect all.is_fair()
+}
+
 test "a sum with refunds is unbiased, and its standard error holds" {
   var sums = 0.0, hits = 0
   for seed in 0..1000 {

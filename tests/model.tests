@@ -2,7 +2,7 @@
 // hash with the package, and hashing.tests checks that.
 import random
 import ../hashing { hash_of }
-import ../samplemap { Hasher, SampleKey, SampleMap }
+import ../samplemap { AlreadySampling, Hasher, SampleKey, SampleMap, TooManyNames }
 
 // There are few keys, so that steps often name the same one. Twins have the same hash, so that ties
 // are common too.
@@ -21,7 +21,7 @@ type Room = Int where 1 <= it <= 6
 
 // A value lists its key's updates, so one that's missed or repeated shows.
 type History = List<u8>
-type Step = put(Id, u8) | append(Id, u8) | remove(Id) | drop_histories_of_size(Room)
+type Step = put(Id, u8) | append(Id, u8) | remove(Id) | drop_histories_of_size(Room) | name(Id)
 
 data Model {
   capacity: Int,
@@ -103,6 +103,18 @@ fn take_step(edit map: SampleMap<Id, History>, edit model: Model, step: Step) {
       model.population.retain((_, history) => history.size != size)
       map.retain((_, history) => history.size != size)
     }
+    :name(id) => {
+      names = model.names.union(Set.of([id]))
+      if names.size == model.capacity {
+        expect map.add_name(id) fails TooManyNames {}
+      } else if names != model.names and model.threshold != 1 << 53 {
+        expect map.add_name(id) fails AlreadySampling {}
+      } else {
+        model.names = names
+        model.settle()
+        map.add_name(id)
+      }
+    }
   }
 }
 
@@ -134,6 +146,26 @@ test "a map agrees with its population through a long turnover" (
     // The population grows slowly, so that evictions come between removals.
     is_removal = rng.below(200) >= round
     step: Step = if is_removal { :remove(id) } else { :append(id, u8(round)) }
+    take_step(edit side.map, edit side.model, step)
+    expect_same(side.map, side.model)
+  }
+}
+
+// The keys are named after a turnover, so that the queue has leftovers for them, and before the map
+// overflows, so that it takes them.
+test "a map agrees with its population when it overflows after keys are named" (seed: u64) {
+  var side = new_side(6, seed, [])
+  var rng = random.new(seed)
+  var ids = all_ids()
+  rng.shuffle(edit ids)
+  for round in 0..60 {
+    id = ids[rng.below(if round < 30 { 6 } else { 6 + (round - 30) / 2 })]
+    step: Step = match rng.below(6) {
+      0 if round >= 20 => :name(id)
+      1 | 2 => :remove(id)
+      else => :append(id, u8(round))
+    }
+
     take_step(edit side.map, edit side.model, step)
     expect_same(side.map, side.model)
   }
