@@ -127,3 +127,32 @@ test "a turnover of ordinary keys seldom rebuilds the queue of a map with many n
 
   expect map.threshold == 1 << 53
 }
+
+// A rebuild for each name would give the same answers, in quadratic time.
+test "naming keys seldom rebuilds the queue, whether they're kept or were removed" {
+  are_removed = each(true, false)
+  var map = SampleMap<Int, Int>.new(1001, 7), rebuilt = 0
+  for id in 0..1000 { map.put(id, 1) }
+  for id in 0..1000 {
+    before = map.queue.size
+    if are_removed { map.remove(id) }
+    map.add_name(id)
+    if map.queue.size != before { rebuilt += map.entries.size }
+  }
+
+  expect rebuilt < 1000 and map.names.size == 1000
+}
+
+test "naming keys after removals doesn't let the queue's leftovers pile up" {
+  var map = SampleMap<Int, Int>.new(10, 7)
+  for id in 0..10 { map.put(id, 1) }
+  for id in 0..9 {
+    map.remove(id)
+    map.put(id, 1)
+  }
+
+  for id in 0..9 {
+    map.add_name(id)
+    expect map.queue.size - (9 - id) <= map.capacity
+  }
+}

@@ -46,6 +46,27 @@ fn time_names(count: Int) {
   Console.print("  size {merged.estimate_size().value.to_fixed(0)}, really {customers}")
 }
 
+fn time_added_names(count: Int) {
+  Console.print("a million keys, and room for {count} more")
+  var map = SampleMap<Int, Int>.new(1_000_000 + count, 7)
+  for key in 0..1_000_000 { map.put(key, 1) }
+  timed("remove {count} keys", () => {
+    for key in 0..count { map.remove(key) }
+  })
+
+  timed("name {count} kept keys", () => {
+    for key in count..2 * count {
+      map.add_name(key) catch e { panic("{e}") }
+    }
+  })
+
+  timed("name {count} absent keys", () => {
+    for key in -count..0 {
+      map.add_name(key) catch e { panic("{e}") }
+    }
+  })
+}
+
 fn main() {
   for capacity in [1000, 100_000, 1_000_000] {
     Console.print("capacity {capacity}")
@@ -64,4 +85,5 @@ fn main() {
   }
 
   time_names(100_000)
+  for count in [10_000, 500_000] { time_added_names(count) }
 }
