@@ -5,7 +5,13 @@ import ./samplemap { Capacity, SampleMap, SeedMismatch, TooManyNames }
 // Each value lists its key's events, so an update that's missed or repeated changes it.
 pub type Histories = SampleMap<Text, List<Int>>
 pub type Population = Map<Text, List<Int>>
-pub type Change = append(Text, Int) | restart(Text, Int) | remove(Text) | drop_longer_than(Int)
+
+pub type Change =
+  | append(Text, Int)
+  | restart(Text, Int)
+  | remove(Text)
+  | drop_longer_than(Int)
+  | name(Text)
 
 // Whether each answer that the map gives is true of the whole population.
 pub spec fn agrees(map: Histories, population: Population) -> Bool {
@@ -22,7 +28,8 @@ pub spec fn agrees(map: Histories, population: Population) -> Bool {
 pub fn apply(edit map: Histories, edit population: Population, change: Change) {
   claim if agrees(old map, old population) { agrees(map, population) }
 
-  claim identical(map.names, old map.names)
+  claim change is :name(_) or identical(map.names, old map.names)
+  claim every name in old map.names { map.names.has(name) }
 
   // A key that has left the sample never comes back.
   claim every key: Text {
@@ -52,13 +59,27 @@ pub fn apply(edit map: Histories, edit population: Population, change: Change) {
       map.retain((_, history) => history.size <= size)
       population.retain((_, history) => history.size <= size)
     }
+    :name(key) => map.add_name(key) catch _ {}
   }
 
   prove if agrees(old map, old population) and map.threshold != old map.threshold {
     population.count((key, _) => not map.names.has(key)) > map.capacity - map.names.size
   } by {
-    larger_with_one_more((old map).entries, population, map.names)
+    if change is :name(_) {
+      at_least_as_large((old map).entries, population, map.names)
+    } else {
+      larger_with_one_more((old map).entries, population, map.names)
+    }
   }
+}
+
+proof fn at_least_as_large(kept: Population, population: Population, names: Set<Text>) {
+  require every key, _ in kept { population.has(key) }
+  claim population.count((key, _) => not names.has(key))
+    >= kept.count((key, _) => not names.has(key))
+
+  ordinary = population.keys().filter(key => not names.has(key))
+  pigeonhole(kept.keys().filter(key => not names.has(key)), key => key, ordinary)
 }
 
 proof fn larger_with_one_more(kept: Population, population: Population, names: Set<Text>) {
@@ -72,9 +93,13 @@ proof fn larger_with_one_more(kept: Population, population: Population, names: S
   pigeonhole(kept.keys().filter(key => not names.has(key)) + [extra], key => key, ordinary)
 }
 
-// After any changes, a kept key has its whole history, and an absent key really is absent.
+// After any changes, a kept key has its whole history, and an absent key really is absent. For each
+// key that was named on the way, the map has exactly what the population has.
 pub fn replay(capacity: Capacity, seed: u64, changes: [Change]) -> (Histories, Population) {
   claim agrees(result.0, result.1)
+  claim every name in result.0.names {
+    result.0.covers(name) and result.0.entries.get(name) == result.1.get(name)
+  }
 
   var map = Histories.new(capacity, seed), population = Population()
   for change in changes { apply(edit map, edit population, change) }

@@ -112,10 +112,35 @@ pub fn SampleMap.with_names(capacity: Capacity, seed: u64, names: [K]) -> Sample
 // that's covered is in the sample for 1 / rate keys, and as a name it would stand for itself alone,
 // so taking just those would make the estimates too low.
 pub fn SampleMap.add_name(edit self, key: K) fails TooManyNames | AlreadySampling {
+  spec is_new = not (old @names).has(key)
+  spec takes_last_place = (old @names).size == (old @capacity) - 1
+  claim (fails TooManyNames) == (is_new and takes_last_place)
+  claim (fails AlreadySampling)
+    == (is_new and not takes_last_place and old @threshold != hash_limit)
+  claim if fails or not is_new { identical(self, old self) }
+  claim if succeeds {
+    every name: K { @names.has(name) == (name == key or (old @names).has(name)) }
+  }
+
+  claim identical(@entries.get(key), (old @entries).get(key)) and @keeps_others_of(old self, key)
+  claim if (old @entries).has(key) {
+    identical(@entries, old @entries) and @threshold == old @threshold
+  }
+
+  // The ordinary keys wouldn't have fitted under any higher threshold.
+  claim @threshold == old @threshold
+    or count_up_to(old @entries, @names, @seed, @threshold) > @capacity - @names.size
+
+  // No name is picked from a sample: a map only takes one while it covers every key.
+  claim if succeeds and is_new {
+    every other: K { (old self).covers(other) }
+  }
+
   if @names.has(key) { return }
   if @names.size + 1 >= @capacity { fail TooManyNames {} }
   if @threshold < hash_limit { fail AlreadySampling {} }
 
+  proof named_keys_fit(@entries, @names)
   @names.add(key)
   if @entries.has(key) {
     @named_size += 1
