@@ -56,6 +56,35 @@ The true total is $120,851,629. This estimates $115 million, with a standard err
 - **Each name reserves one place** of the capacity, whether or not its key is present. The ordinary keys are kept just as a map with only the remaining places would keep them, and the threshold and the rate are theirs.
 - **A named key is never outside the sample.** It's absent until it's set, and again after it's removed, and it stays named. In an estimate it stands for itself alone, and adds nothing to a range's width or to a standard error.
 
+### Naming a key later
+`add_name` names one more key on a running map, **as long as its rate is still 1**:
+
+```stet
+import acme/samplemap { AlreadySampling, SampleMap, TooManyNames }
+
+fn main() {
+  var spent = SampleMap<Int, Int>.new(1000, 7)
+  spent.put(42, 5000)
+  spent.add_name(42) catch e {
+    match e {
+      TooManyNames(_) => Console.print("replay the events into a larger map")
+      AlreadySampling(_) => Console.print("replay the events into a map that names 42")
+    }
+  }
+}
+```
+
+From then on it's a name like any other, and is never dropped. A kept key keeps its value and takes its own place along, so nothing is evicted. An absent key stays absent until it's set. If the ordinary keys no longer fit their places, those with the largest hash leave, and the threshold drops only as far as it must. Naming a key that's already named always succeeds, and changes nothing.
+
+A new name can fail in two ways, and either leaves the map as it was:
+
+| Failure | When |
+|-|-|
+| `TooManyNames` | The name would leave no place for an ordinary key. This is the failure if both apply. |
+| `AlreadySampling` | The rate is under 1, whether the key is kept, absent or outside the sample. A key that's outside may have missed updates. Naming only the others would make estimates too low, since each stood for 1 / rate keys and would then stand for itself alone. |
+
+Naming an absent key when the ordinary places are full takes the rate under 1, so it's the last new name that the map takes. If you expect an account to grow, name it early.
+
 ## Calls
 The *population* is what an ordinary Map would hold after the same calls. A map *covers* its named keys, and the ordinary ones whose hashes are under its threshold.
 
@@ -63,6 +92,7 @@ The *population* is what an ordinary Map would hold after the same calls. A map 
 |-|-|
 | `new(capacity, seed)` | Makes an empty map, which covers every key until it overflows. |
 | `with_names(capacity, seed, names)` | The same, with a list of keys that it always covers. Order and repeats don't matter. Fails with `TooManyNames` unless there are fewer names than `capacity`. |
+| `add_name(key)` | Names one more key. A new name fails with `TooManyNames` if it would leave no ordinary place, or else with `AlreadySampling` if the rate is under 1. |
 | `update(key, start, change)`, `put(key, value)` | Changes or sets a value. Returns false if the key is outside the sample. |
 | `get(key)`, `remove(key)` | Returns `:kept(value)`, `:absent` or `:outside`. |
 | `retain(keep)` | Removes the keys that fail a test. |
@@ -80,7 +110,7 @@ The *population* is what an ordinary Map would hold after the same calls. A map 
 - **Sending.** `json.encode` and `bytes.encode` write a map, and their decoders read it, if they can write its keys and values. What's written includes the seed and the names, and won't change between releases (see "Messages"). It has no checksum, so your transport has to protect it. A message that has lost an entry can still be accepted, and the map then calls that key absent.
 - **Estimates** from n kept ordinary keys are typically off by one part in √n. A count is exact while the rate is 1. After that, its range holds for at least 94% of seeds, however few of its keys were kept or evicted. The worst case measured is 94.5%, for one key of two in a map with room for one, and a small group's range often holds for 98% or more.
 - **Sums** are estimates in floating point, and may round even at a rate of 1, where ten amounts of 0.10 come to 0.9999999999999999 with a standard error of 0. For an exact total of the kept keys, add up `entries` yourself. If a few keys hold most of a sum and you don't name them, the sample usually misses them, and then the sum and its standard error are both too low.
-- **Cost.** A key outside the sample costs one hash, about 10 ns for an Int, and a lookup in the names if there are any. A Str that you pass for a Text key is copied first. Admitting or removing one takes O(log capacity) time, amortized. Memory follows the names and the most keys that the map has held, even during a merge with a far larger one.
+- **Cost.** A key outside the sample costs one hash, about 10 ns for an Int, and a lookup in the names if there are any. A Str that you pass for a Text key is copied first. Admitting, removing or naming one takes O(log capacity) time, amortized. Memory follows the names and the most keys that the map has held, even during a merge with a far larger one.
 
 ## Messages
 A map is a record of `capacity`, `seed`, `threshold` and `entries`. With no names, `capacity` is a number. With names, it's a record of `total`, which is the capacity, and `names`, which lists each name once, present or not, in any order. `entries` has the named keys that are present, among the others. In JSON:
@@ -126,10 +156,11 @@ Someone who knows the seed and chooses keys can stay out of the sample, or crowd
 A key's hash won't change between releases. Start with a state of 0. For each part of the key, the next state is the SipHash-1-3 of the state's 8 bytes and then the part's bytes, keyed by the seed's 8 bytes and 8 zeros. Integers are 8 bytes, little-endian, text is UTF-8, and a UUID is its 16 bytes. The hash is `(state >> 11) | 1`, and the threshold starts at 2^53.
 
 ## What's proved
-- **Histories.** After any series of `update`, `put`, `remove` and `retain`, a kept key has its whole history, a key that's called absent really is, and only a key that isn't covered is called outside.
-- **Names.** `with_names` fails exactly when the names leave no ordinary place. A map names just the keys in its list, and that never changes. After any series of calls, each of them is covered, and has exactly what the population has.
-- **The threshold** never rises, and removals leave it where it is. It drops only when a new ordinary key finds the ordinary places full, and then only the ordinary keys with the largest hash leave. So no key is turned away until the population's ordinary keys outgrow their places.
-- **Size.** A map never has more keys than its capacity, named ones included, and its ordinary keys never take a reserved place. Removed keys wait in a queue to be forgotten, and never outnumber the capacity, or the most keys that the map has held. That counts keys, and not bytes.
+- **Histories.** After any series of `update`, `put`, `remove`, `retain` and `add_name`, a kept key has its whole history, a key that's called absent really is, and only a key that isn't covered is called outside.
+- **Names.** `with_names` fails exactly when the names leave no ordinary place. A map names just the keys in its list and those that `add_name` has taken, and never drops one. After any series of calls, each of them is covered, and has exactly what the population has.
+- **Adding a name** fails in exactly the two ways given above. A call that fails, or repeats a name, changes nothing. Naming a kept key changes no entry, and leaves the threshold where it is. Naming an absent key leaves it absent, and changes no key that's still covered. No call changes the capacity or the seed.
+- **The threshold** never rises, and removals leave it where it is. It drops only when a new ordinary key, or a new name that's absent, finds the ordinary places full, and then only the ordinary keys with the largest hash leave. So no key is turned away until the population's ordinary keys outgrow their places.
+- **Size.** A map never has more keys than its capacity, named ones included, and its ordinary keys never take a reserved place. Keys that were removed or named wait in a queue to be forgotten, and never outnumber the capacity, or the most keys that the map has held. That counts keys, and not bytes.
 - **Samples line up.** If a map keeps a key, so does each map with the same seed that has it in its population, unless that map's threshold is lower, or only the first map names the key.
 - **Combining.** `merge`, `join`, `left_join`, `subtract` and `compare` fail exactly when the seeds differ. For each key that they cover, the first four give what the whole populations would. They name just the keys that both maps name, and use the lower threshold, and a merge goes below it only as far as it has to.
 - **Comparing.** `compare` counts exactly the keys that both maps name or that are under both thresholds. Its similarity is from 0 to 1, and is the estimate for both over the sum of the three. If it counted no named key, the rate is left out of that division.
@@ -141,14 +172,14 @@ The proofs are about calls that return, and don't cover every type or closure. W
 
 ## What's only tested
 - The hash's even spread, and its values, against a separate implementation, for keys of up to 100,000 bytes.
-- The estimates, against answers worked out by hand, including refunds, amounts that cancel out, and tiny and huge ones. Their bias and ranges are tested over a thousand seeds or more, for single maps, merges and comparisons.
+- The estimates, against answers worked out by hand, including refunds, amounts that cancel out, and tiny and huge ones. Their bias and ranges are tested over a thousand seeds or more, for single maps, merges and comparisons, and for maps that are asked to add names before or after they overflow.
 - That a map with names has the threshold, ordinary keys and standard error of a smaller map without them, and that the ends of its ranges are that map's plus the named keys (tests/naming.tests).
 - Each range and standard error, against its formula, at about 1,700 rates from 2^-53 to 1 and at generated ones (tests/rates.tests).
 - That a count's range holds for at least 94% of seeds. The chance is worked out across the same span of rates, for groups with few keys kept or evicted, and measured on maps of up to five keys.
 - The exact JSON and bytes of a map, for each kind of key, and with names for Ints, Texts and records (tests/formats.tests), and the refusal of a message that's cut short or lacks a field. That an earlier release refuses names is tested with a copy of the record that it reads.
 - That a new program can add the package (test/import.sh).
-- That the bytes which a call allocates are limited by the map's capacity, and that removals seldom rebuild the queue, even with 100,000 names. Times are only measured, by the benchmark.
+- That the bytes which a call allocates are limited by the map's capacity, and that removals seldom rebuild the queue, even with 100,000 names. Nor does adding names. Times are only measured, by the benchmark.
 
-tests/model.tests also runs generated steps, combinations and comparisons against a model of the whole population, with colliding hashes and differing names.
+tests/model.tests also runs generated steps, combinations and comparisons against a model of the whole population, with colliding hashes, differing names and names that are added on the way.
 
 One thing is checked at run time: `update` panics if it can't find the key that it has just found or admitted.
