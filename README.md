@@ -156,19 +156,20 @@ Someone who knows the seed and chooses keys can stay out of the sample, or crowd
 A key's hash won't change between releases. Start with a state of 0. For each part of the key, the next state is the SipHash-1-3 of the state's 8 bytes and then the part's bytes, keyed by the seed's 8 bytes and 8 zeros. Integers are 8 bytes, little-endian, text is UTF-8, and a UUID is its 16 bytes. The hash is `(state >> 11) | 1`, and the threshold starts at 2^53.
 
 ## What's proved
-- **Histories.** After any series of `update`, `put`, `remove`, `retain` and `add_name`, a kept key has its whole history, a key that's called absent really is, and only a key that isn't covered is called outside.
-- **Names.** `with_names` fails exactly when the names leave no ordinary place. A map names just the keys in its list and those that `add_name` has taken, and never drops one. After any series of calls, each of them is covered, and has exactly what the population has.
-- **Adding a name** fails in exactly the two ways given above. A call that fails, or repeats a name, changes nothing. Naming a kept key changes no entry, and leaves the threshold where it is. Naming an absent key leaves it absent, and changes no key that's still covered. No call changes the capacity or the seed.
-- **The threshold** never rises, and removals leave it where it is. It drops only when a new ordinary key, or a new name that's absent, finds the ordinary places full, and then only the ordinary keys with the largest hash leave. So no key is turned away until the population's ordinary keys outgrow their places.
-- **Size.** A map never has more keys than its capacity, named ones included, and its ordinary keys never take a reserved place. Keys that were removed or named wait in a queue to be forgotten, and never outnumber the capacity, or the most keys that the map has held. That counts keys, and not bytes.
-- **Samples line up.** If a map keeps a key, so does each map with the same seed that has it in its population, unless that map's threshold is lower, or only the first map names the key.
-- **Combining.** `merge`, `join`, `left_join`, `subtract` and `compare` fail exactly when the seeds differ. For each key that they cover, the first four give what the whole populations would. They name just the keys that both maps name, and use the lower threshold, and a merge goes below it only as far as it has to.
-- **Comparing.** `compare` counts exactly the keys that both maps name or that are under both thresholds. Its similarity is from 0 to 1, and is the estimate for both over the sum of the three. If it counted no named key, the rate is left out of that division.
-- **Estimates.** The rate is the threshold over 2^53, to 15 digits, and is 1 only if the threshold is 2^53. At any rate, the value of each count or sum is that of the named keys, plus that of the kept ordinary keys divided by the rate, in floating point. At a rate of 1, a count's three numbers are exact, and a sum's standard error is 0. At lower rates, ranges and standard errors are only tested.
-- **The hash** of a Text, a Str, an Int, a u32, a u64, a UUID or a pair of Texts follows the definition above, at any length. That relies on std's definitions of SipHash and of a number's or a UUID's bytes. Other pairs, and records, are only tested.
-- **Sending.** A map is rebuilt unchanged from the four fields that it writes, names included. Once those are decoded, a map is accepted exactly when its names leave a place, and its ordinary keys fit their places and are under its threshold. That can't detect an entry that was dropped or altered on the way. Turning the fields into JSON or bytes and back is only tested.
+The proofs are about calls that return, and use particular types and closures, such as Int keys with counts and Text keys with lists of events (proved.stet). They don't cover your own types and closures, except that `stet prove` checks that your key adds a part to its hash.
 
-The proofs are about calls that return, and don't cover every type or closure. What's said of whole populations, and of rebuilding a map, is proved for Text keys with lists of events (proved.stet). `compare` and `estimate_count` are proved for a sample type that the prover supplies, and the rest for the types and closures that proved.stet, the demo and the benchmark use. That your own key adds a part is proved with your program.
+- **Histories.** After any series of `update`, `put`, `remove`, `retain` and `add_name`, a kept key has its whole history, a key that's called absent really is, and a covered key is never called outside.
+- **Names.** `with_names` fails exactly when the names leave no ordinary place. A map names just the keys in its list and those that `add_name` has taken, and never drops one. A named key is always covered, and never misses an update.
+- **Adding a name** fails in exactly the two ways given above. A call that fails, or repeats a name, changes nothing. Naming a kept key changes no entry, and leaves the threshold where it is. Naming an absent key leaves it absent, and changes no key that's still covered.
+- **The threshold** never rises, and removals leave it where it is. It drops only when the ordinary places are full and you add an ordinary key or name an absent one. Then only the ordinary keys with the largest hash leave. So a new map turns no key away until the population's ordinary keys outgrow their places. A combined map can do so with room to spare, since it inherits a threshold.
+- **Size.** A map never has more keys than its capacity, named ones included, and its ordinary keys never take a reserved place. No call changes the capacity or the seed.
+- **Removed keys don't pile up.** A map holds a spare copy of a key for a while after it's removed or named, but never has more of those than the most keys that it has kept at once. Memory in bytes is only tested.
+- **Samples line up.** If a map keeps a key, so does each map with the same seed that has it in its population, unless that map's threshold is lower, or only the first map names the key.
+- **Combining.** `merge`, `join`, `left_join` and `subtract` fail exactly when the seeds differ. For each key that the result covers, it has what combining the whole populations would give. It names just the keys that both maps name, and has the lower threshold. A merge goes below that only as far as it has to.
+- **Comparing.** `compare` fails exactly when the seeds differ. It counts just the keys that both maps name or that are under both thresholds. Its similarity is from 0 to 1, and is `both` over the sum of its three estimates, apart from rounding. It's none exactly when no key was counted.
+- **Estimates.** In each count or sum, a named key stands for itself, and a kept ordinary key for 1 / rate keys. The rate is the threshold over 2^53, to 15 digits, and is 1 only if the threshold is 2^53. At a rate of 1, a count and both ends of its range are exact, and a sum has a standard error of 0, though it may round. **At lower rates, how close an estimate comes is only tested,** as are its range and its standard error.
+- **The hash** of a Text, a Str, an Int, a u32, a u64, a UUID or a pair of Texts follows the definition above, at any length. That relies on std's definitions of SipHash and of a number's or a UUID's bytes. Other pairs, and records, are only tested.
+- **Sending.** A map is rebuilt unchanged from its four fields, names included. The reader's check of those fields passes exactly when the names leave a place, and the ordinary keys fit their places and are under the threshold. So it can pass a message whose entries were dropped or altered on the way. Turning the fields into JSON or bytes and back is only tested.
 
 ## What's only tested
 - The hash's even spread, and its values, against a separate implementation, for keys of up to 100,000 bytes.
@@ -182,4 +183,4 @@ The proofs are about calls that return, and don't cover every type or closure. W
 
 tests/model.tests also runs generated steps, combinations and comparisons against a model of the whole population, with colliding hashes, differing names and names that are added on the way.
 
-One thing is checked at run time: `update` panics if it can't find the key that it has just found or admitted.
+Two things are checked at run time, and would panic: that `update` finds the key that it has just found or admitted, and that the count of named keys doesn't overflow.
