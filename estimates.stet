@@ -33,8 +33,10 @@ pub fn SampleMap.estimate_size(self) -> Count {
   spec named = @entries.count((key, _) => @names.has(key))
   spec ordinary = count_ordinary(@entries, @names)
   claim identical(result, Tally { named, ordinary }.estimate(@rate()))
+  claim never panics
 
-  Tally { named: @named_size, ordinary: @entries.size - @named_size }.estimate(@rate())
+  unnamed = Size.of(@entries.size - @named_size) else panic("only entries are counted as named")
+  Tally { named: @named_size, ordinary: unnamed }.estimate(@rate())
 }
 
 // Estimates how many of the population's keys pass a test.

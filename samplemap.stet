@@ -7,6 +7,8 @@
 
 pub module
 
+// A user's release has to prove each guard without the claims. Where only a claim rules one out,
+// write `else panic(…)`, and claim that it's never reached.
 must only panic explicitly
 
 part combining, estimates, sending, proofs/places, proofs/similarity, proofs/union
@@ -146,8 +148,16 @@ pub fn SampleMap.add_name(edit self, key: K) fails TooManyNames | AlreadySamplin
     @named_size += 1
     tidy(edit @queue, @entries, @names, @named_size, @seed)
   } else {
-    room = @capacity - (@names.size - @named_size)
-    evict(edit @entries, edit @queue, edit @threshold, room, @names, proof_only(@seed))
+    places = @capacity - @names.size
+    evict(
+      edit @entries,
+      edit @queue,
+      edit @threshold,
+      places,
+      @names,
+      @named_size,
+      proof_only(@seed),
+    )
   }
 }
 
@@ -216,10 +226,14 @@ pub fn SampleMap.remove(edit self, key: K) -> ignorable Lookup<V> {
 
   claim not @entries.has(key) and @threshold == old @threshold
   claim @keeps_others_of(old self, key)
+  claim never panics
 
   if not @covers(key) { return :outside }
   value = @entries.swap_remove(key) else return :absent
-  if is_named(key, @names) { @named_size -= 1 }
+  if is_named(key, @names) {
+    @named_size = Size.of(@named_size - 1) else panic("each named entry is counted")
+  }
+
   tidy(edit @queue, @entries, @names, @named_size, @seed)
   :kept(value)
 }
@@ -253,9 +267,9 @@ fn SampleMap.admit(edit self, key: K, hash: Hash, take value: V) -> Bool {
 
   // The place of a named key that's absent stays reserved.
   spec full = @entries
-  room = @capacity - (@names.size - @named_size)
+  places = @capacity - @names.size
   @queue.push(Queued { hash, key }, leaves_before)
-  evict(edit @entries, edit @queue, edit @threshold, room, @names, proof_only(@seed))
+  evict(edit @entries, edit @queue, edit @threshold, places, @names, @named_size, proof_only(@seed))
   prove if @threshold != old @threshold {
     count_up_to(full, @names, @seed, @threshold) == count_ordinary(full, @names)
   }
@@ -294,22 +308,22 @@ fn queue_of<K: Key + Copy + SampleKey, V>(
   Heap.of(items, leaves_before)
 }
 
-// Evicts ordinary keys until no more than `room` entries are left, and lowers the threshold so that
-// they can never come back.
+// Evicts ordinary keys until the rest fit their places, and lowers the threshold so that they can
+// never come back.
 fn evict<K: Key + Owned + SampleKey, V>(
   edit entries: Map<K, V>,
   edit queue: Heap<Queued<K>>,
   edit threshold: Threshold,
-  room: Int,
+  places: Int,
   names: Set<K>,
+  named_size: Size,
   seed: ProofOnly<u64>,
 ) {
-  spec named = (old entries).count((key, _) => names.has(key))
   proved require all_under(entries, names, seed, threshold)
     and is_queue_for(queue, entries, names, seed, threshold)
-  proved require entries.count((key, _) => names.has(key)) < room
-  claim entries.size <= room and threshold <= old threshold
-  claim entries.count((key, _) => names.has(key)) == named
+  proved require entries.count((key, _) => names.has(key)) == named_size and places >= 1
+  claim entries.size - named_size <= places and threshold <= old threshold
+  claim entries.count((key, _) => names.has(key)) == named_size
   claim is_queue_for(queue, entries, names, seed, threshold)
   claim queue.size - entries.size <= old queue.size - old entries.size
   claim every key: K {
@@ -320,13 +334,13 @@ fn evict<K: Key + Owned + SampleKey, V>(
   }
 
   // The keys wouldn't have fitted under any higher threshold.
-  claim threshold == old threshold
-    or named + count_up_to(old entries, names, seed, threshold) > room
+  claim threshold == old threshold or count_up_to(old entries, names, seed, threshold) > places
 
   // Keys with the same hash have to leave together, since no threshold can separate them.
-  while queue.peek() is some(top) and (entries.size > room or top.hash >= threshold) {
+  while queue.peek() is some(top)
+      and (entries.size - named_size > places or top.hash >= threshold) {
     invariant is_queue_for(queue, entries, names, seed, threshold + 1)
-    invariant entries.count((key, _) => names.has(key)) == named
+    invariant entries.count((key, _) => names.has(key)) == named_size
     invariant every key: K {
       if entries.has(key) or names.has(key) or hash_of(key, seed) < threshold {
         identical(entries.get(key), (old entries).get(key))
