@@ -19,19 +19,21 @@ pub fn SampleMap.merge<K, V: Owned + Copy>(
   other: SampleMap<K, V>,
   combine: fn(V, V) -> V,
 ) -> SampleMap<K, V> fails SeedMismatch {
+  spec are_valid = @is_valid() and other.is_valid()
   claim fails == (@seed != other.seed)
+  claim if succeeds and are_valid { result.is_valid() }
   claim if succeeds { result.seed == @seed and result.capacity == @capacity }
   claim if succeeds { result.names_what_both_name(self, other) }
-  claim if succeeds { result.threshold <= min(@threshold, other.threshold) }
-  claim if succeeds { result.leftovers() <= 0 }
+  claim if succeeds and are_valid { result.threshold <= min(@threshold, other.threshold) }
+  claim if succeeds and are_valid { result.leftovers() <= 0 }
 
   // The threshold only drops further if the keys wouldn't have fitted under any higher one.
-  claim if succeeds and result.threshold < min(@threshold, other.threshold) {
+  claim if succeeds and are_valid and result.threshold < min(@threshold, other.threshold) {
     count_of_union(@entries, other.entries, result.names, @seed, result.threshold)
       > @capacity - result.names.size
   }
 
-  claim if succeeds {
+  claim if succeeds and are_valid {
     every key: K {
       if result.covers(key) {
         if @entries.get(key) is some(ours) and other.entries.get(key) is some(theirs) {
@@ -54,17 +56,27 @@ pub fn SampleMap.merge<K, V: Owned + Copy>(
   for key, value in other.entries {
     invariant merged.seed == @seed and merged.capacity == @capacity
     invariant identical(merged.names, names)
-    invariant merged.threshold <= threshold and merged.leftovers() <= 0
-    invariant every kept, _ in merged.entries { @entries.has(kept) or other.entries.has(kept) }
-    invariant merged.threshold == threshold
-      or count_of_union(@entries, other.entries, names, @seed, merged.threshold)
+    invariant if are_valid {
+      merged.is_valid() and merged.threshold <= threshold and merged.leftovers() <= 0
+    }
+
+    invariant if are_valid {
+      every kept, _ in merged.entries { @entries.has(kept) or other.entries.has(kept) }
+    }
+
+    invariant if are_valid and merged.threshold != threshold {
+      count_of_union(@entries, other.entries, names, @seed, merged.threshold)
         > @capacity - names.size
-    invariant every id: K {
-      if merged.covers(id) {
-        if own.has(id) or _rest.has(id) {
-          identical(merged.entries.get(id), own.get(id))
-        } else {
-          identical(merged.entries.get(id), other.entries.get(id))
+    }
+
+    invariant if are_valid {
+      every id: K {
+        if merged.covers(id) {
+          if own.has(id) or _rest.has(id) {
+            identical(merged.entries.get(id), own.get(id))
+          } else {
+            identical(merged.entries.get(id), other.entries.get(id))
+          }
         }
       }
     }
@@ -73,7 +85,7 @@ pub fn SampleMap.merge<K, V: Owned + Copy>(
     if is_covered(key, hash, merged.names, merged.threshold) and not merged.entries.has(key) {
       spec before = merged
       _ = merged.admit(key, hash, value)
-      proof if merged.threshold != before.threshold {
+      proof if are_valid and merged.threshold != before.threshold {
         union_has_more(before.entries, key, @entries, other.entries, names, @seed, merged.threshold)
       }
     }
@@ -88,6 +100,7 @@ pub fn SampleMap.join<K, V: Owned + Copy, W: Owned + Copy>(
   other: SampleMap<K, W>,
 ) -> SampleMap<K, (V, W)> fails SeedMismatch {
   claim fails == (@seed != other.seed)
+  claim if succeeds and @is_valid() { result.is_valid() }
   claim if succeeds { result.is_narrowed_from(self, other) }
   claim if succeeds {
     every key: K {
@@ -113,6 +126,7 @@ pub fn SampleMap.left_join<K, V: Owned + Copy, W: Owned + Copy>(
   other: SampleMap<K, W>,
 ) -> SampleMap<K, (V, W?)> fails SeedMismatch {
   claim fails == (@seed != other.seed)
+  claim if succeeds and @is_valid() { result.is_valid() }
   claim if succeeds { result.is_narrowed_from(self, other) }
   claim if succeeds {
     every key: K {
@@ -136,6 +150,7 @@ pub fn SampleMap.subtract<K, V: Owned + Copy, W: Owned>(
   other: SampleMap<K, W>,
 ) -> SampleMap<K, V> fails SeedMismatch {
   claim fails == (@seed != other.seed)
+  claim if succeeds and @is_valid() { result.is_valid() }
   claim if succeeds { result.is_narrowed_from(self, other) }
   claim if succeeds {
     every key: K {
@@ -166,6 +181,7 @@ fn SampleMap.paired<K, V, W: Owned, R: Owned>(
   pair: fn(V, read W?) -> R?,
 ) -> SampleMap<K, R> {
   claim result.capacity == @capacity and result.seed == @seed and result.threshold == threshold
+  claim if @is_valid() { result.is_valid() }
   claim result.names_what_both_name(self, other) and result.leftovers() <= 0
   claim every key: K {
     if @entries.get(key) is some(value) and result.covers(key) {
@@ -194,7 +210,10 @@ fn SampleMap.paired<K, V, W: Owned, R: Owned>(
     }
   }
 
-  proof fits_with_fewer_names(entries, names, @entries, @names, @capacity)
+  proof if @is_valid() {
+    fits_with_fewer_names(entries, names, @entries, @names, @capacity)
+  }
+
   map_of(entries, names, @capacity, @seed, threshold)
 }
 
@@ -206,7 +225,11 @@ fn map_of<K: Key + Copy + Owned + SampleKey, V: Owned>(
   seed: u64,
   threshold: Threshold,
 ) -> SampleMap<K, V> {
-  proved require fits(entries, names, capacity) and all_under(entries, names, seed, threshold)
+  claim if fits(old entries, old names, capacity)
+      and all_under(old entries, old names, seed, threshold) {
+    result.is_valid()
+  }
+
   claim result.capacity == capacity and result.seed == seed and result.threshold == threshold
   claim result.leftovers() <= 0
   claim identical(result.entries, old entries) and identical(result.names, old names)

@@ -32,8 +32,9 @@ pub fn SampleMap.rate(self) -> F64 {
 pub fn SampleMap.estimate_size(self) -> Count {
   spec named = @entries.count((key, _) => @names.has(key))
   spec ordinary = count_ordinary(@entries, @names)
-  claim identical(result, Tally { named, ordinary }.estimate(@rate()))
-  claim never panics
+  claim if @is_valid() {
+    identical(result, Tally { named, ordinary }.estimate(@rate()))
+  }
 
   unnamed = Size.of(@entries.size - @named_size) else panic("only entries are counted as named")
   Tally { named: @named_size, ordinary: unnamed }.estimate(@rate())
@@ -121,16 +122,17 @@ pub fn SampleMap.compare<K, V, W: Owned>(self, other: SampleMap<K, W>) -> Overla
   spec named = ours.named + shared.named + theirs.named
   spec ordinary = ours.ordinary + shared.ordinary + theirs.ordinary
   spec lower_rate = rate_under(min(@threshold, other.threshold))
+  spec are_valid = @is_valid() and other.is_valid()
 
   claim fails == (@seed != other.seed)
-  claim if succeeds {
+  claim if succeeds and are_valid {
     identical(result.only_first, ours.estimate(lower_rate))
       and identical(result.both, shared.estimate(lower_rate))
       and identical(result.only_second, theirs.estimate(lower_rate))
   }
 
-  claim if succeeds { (result.similarity is none) == (named + ordinary == 0) }
-  claim if succeeds and result.similarity is some(similarity) {
+  claim if succeeds and are_valid { (result.similarity is none) == (named + ordinary == 0) }
+  claim if succeeds and are_valid and result.similarity is some(similarity) {
     if named == 0 {
       identical(similarity, F64(shared.ordinary) / F64(ordinary))
     } else {
@@ -164,9 +166,12 @@ fn SampleMap.tally_missing_from<K, V, W: Owned>(
   names: Set<K>,
   threshold: Threshold,
 ) -> Tally {
-  proved require @seed == other.seed and threshold == min(@threshold, other.threshold)
-  proved require every key: K { names.has(key) == (@names.has(key) and other.names.has(key)) }
-  claim result == @tally_with(other, key => other.get(key) is :absent)
+  spec are_lined_up = @lines_up_with(other, names, threshold)
+  claim if are_lined_up {
+    result == @tally_with(other, key => other.get(key) is :absent)
+  } by {
+    cases names.is_empty()
+  }
 
   tally(@entries, names, (key, _) => {
     is_covered(key, hash_of(key, @seed), names, threshold) and not other.entries.has(key)
@@ -179,22 +184,41 @@ fn SampleMap.tally_shared_with<K, V, W: Owned>(
   names: Set<K>,
   threshold: Threshold,
 ) -> Tally {
-  proved require @seed == other.seed and threshold == min(@threshold, other.threshold)
-  proved require every key: K { names.has(key) == (@names.has(key) and other.names.has(key)) }
-  claim result == @tally_with(other, key => other.get(key) is :kept(_))
+  spec are_lined_up = @lines_up_with(other, names, threshold)
+  claim if are_lined_up {
+    result == @tally_with(other, key => other.get(key) is :kept(_))
+  }
 
   // Without names, a key that both maps keep is under both thresholds, and needn't be hashed.
   has_no_names = @names.is_empty() and other.names.is_empty()
-  prove every key, _ in @entries { (other.get(key) is :kept(_)) == other.entries.has(key) }
+  prove if are_lined_up {
+    every key, _ in @entries { (other.get(key) is :kept(_)) == other.entries.has(key) }
+  }
 
-  prove every key, _ in @entries {
-    if has_no_names and other.entries.has(key) { hash_of(key, @seed) < threshold }
+  prove if are_lined_up and has_no_names {
+    every key, _ in @entries {
+      if other.entries.has(key) { hash_of(key, @seed) < threshold }
+    }
   }
 
   tally(@entries, names, (key, _) => {
     other.entries.has(key)
       and (has_no_names or is_covered(key, hash_of(key, @seed), names, threshold))
   })
+}
+
+// Whether both maps are valid and share a seed, and these are their join's names and threshold.
+spec fn SampleMap.lines_up_with<K, V, W: Owned>(
+  self,
+  other: SampleMap<K, W>,
+  names: Set<K>,
+  threshold: Threshold,
+) -> Bool {
+  @is_valid()
+    and other.is_valid()
+    and @seed == other.seed
+    and threshold == min(@threshold, other.threshold)
+    and every key: K { names.has(key) == (@names.has(key) and other.names.has(key)) }
 }
 
 // This map's keys that pass a test: those that both maps name, and the rest under both thresholds.
@@ -214,8 +238,7 @@ spec fn SampleMap.tally_with<K, V, W: Owned>(
 }
 
 fn similarity_of(only_first: Tally, both: Tally, only_second: Tally, rate: F64) -> F64? {
-  proved require 1e-16 <= rate <= 1.0
-  claim if result is some(similarity) { 0.0 <= similarity <= 1.0 }
+  claim if 1e-16 <= rate <= 1.0 and result is some(similarity) { 0.0 <= similarity <= 1.0 }
 
   // With only ordinary keys the rate cancels out, and dividing by it would just add rounding.
   if only_first.named + both.named + only_second.named == 0 {
@@ -226,7 +249,7 @@ fn similarity_of(only_first: Tally, both: Tally, only_second: Tally, rate: F64) 
   ours = only_first.estimate(rate).value
   shared = both.estimate(rate).value
   theirs = only_second.estimate(rate).value
-  proof share_is_a_fraction(ours, shared, theirs)
+  proof if 1e-16 <= rate <= 1.0 { share_is_a_fraction(ours, shared, theirs) }
   shared / (ours + shared + theirs)
 }
 

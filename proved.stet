@@ -1,6 +1,6 @@
 // Laws about several calls. This file is only here for its proofs, and users can't import it.
 import ./hashing { hash_of }
-import ./samplemap { Capacity, SampleMap, SeedMismatch, TooManyNames }
+import ./samplemap { Capacity, Count, SampleMap, SeedMismatch, TooManyNames }
 
 // Each value lists its key's events, so an update that's missed or repeated changes it.
 pub type Histories = SampleMap<Text, List<Int>>
@@ -13,9 +13,9 @@ pub type Change =
   | drop_longer_than(Int)
   | name(Text)
 
-// Whether each answer that the map gives is true of the whole population.
+// Whether the map is valid, and each answer that it gives is true of the whole population.
 pub spec fn agrees(map: Histories, population: Population) -> Bool {
-  every key: Text {
+  map.is_valid() and every key: Text {
     match map.get(key) {
       :kept(history) => population.get(key) == history
       :absent => not population.has(key)
@@ -32,8 +32,10 @@ pub fn apply(edit map: Histories, edit population: Population, change: Change) {
   claim every name in old map.names { map.names.has(name) }
 
   // A key that has left the sample never comes back.
-  claim every key: Text {
-    if map.covers(key) { (old map).covers(key) }
+  claim if (old map).is_valid() {
+    every key: Text {
+      if map.covers(key) { (old map).covers(key) }
+    }
   }
 
   // Nobody is turned away while the population's ordinary keys would all fit their places.
@@ -216,12 +218,24 @@ pub fn subtracted(a: Service, b: Service) -> Histories fails SeedMismatch {
 
 // A format writes a map's snapshot. No map's snapshot is refused, and none loses anything.
 pub fn sent(map: Histories) -> Histories? {
-  claim result is some(received)
-    and received.capacity == map.capacity
-    and received.seed == map.seed
-    and received.threshold == map.threshold
-    and received.names == map.names
-    and every key: Text { received.entries.get(key) == map.entries.get(key) }
+  claim if map.is_valid() {
+    result is some(received)
+      and received.is_valid()
+      and received.capacity == map.capacity
+      and received.seed == map.seed
+      and received.threshold == map.threshold
+      and received.names == map.names
+      and every key: Text { received.entries.get(key) == map.entries.get(key) }
+  }
 
   Histories.from_stand_in(map.stand_in())
+}
+
+// The panics in `remove` and `estimate_size` are never reached.
+pub fn size_without(edit map: Histories, key: Text) -> Count {
+  proved require map.is_valid()
+  claim never panics
+
+  map.remove(key)
+  map.estimate_size()
 }

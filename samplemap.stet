@@ -8,7 +8,7 @@
 pub module
 
 // A user's release has to prove each guard without the claims. Where only a claim rules one out,
-// write `else panic(…)`, and claim that it's never reached.
+// write `else panic(…)`, and claim in proved.stet that it's never reached.
 must only panic explicitly
 
 part combining, estimates, sending, proofs/places, proofs/similarity, proofs/union
@@ -59,13 +59,12 @@ pub type SampleMap<K: Key + Copy + Owned + SampleKey, V: Owned> {
   // here, as a *leftover*, until it reaches the top or the queue is rebuilt.
   queue: Heap<Queued<K>>,
 }
-  claim @entries.size <= @capacity
-  claim @named_size == @entries.count((key, _) => @names.has(key))
-  claim fits(@entries, @names, @capacity)
-  claim all_under(@entries, @names, @seed, @threshold)
-  claim is_queue_for(@queue, @entries, @names, @seed, @threshold)
-  claim every method {
-    @threshold <= old @threshold and @seed == old @seed and @capacity == old @capacity
+  claim every pub method {
+    if (old self).is_valid() { @is_valid() }
+  }
+  claim every method { @seed == old @seed and @capacity == old @capacity }
+  claim every pub method {
+    if (old self).is_valid() { @threshold <= old @threshold }
   }
 
   claim every method {
@@ -73,9 +72,22 @@ pub type SampleMap<K: Key + Copy + Owned + SampleKey, V: Owned> {
   }
   claim every method except [add_name] { identical(@names, old @names) }
 
-  // The queue's leftovers never outnumber the capacity, or the most keys ever kept.
-  claim @leftovers() <= @capacity
-  claim every method { @leftovers() <= max((old self).leftovers(), @entries.size) }
+  // The queue's leftovers never outnumber the most keys ever kept.
+  claim every pub method {
+    if (old self).is_valid() { @leftovers() <= max((old self).leftovers(), @entries.size) }
+  }
+
+// True of every map: each call that makes one claims it, and each method keeps it. It isn't a claim
+// on the type, and nothing here has a `proved require`, because a user's release would have to
+// prove those again for the user's own types, and would be refused whenever that search failed.
+pub spec fn SampleMap.is_valid(self) -> Bool {
+  @entries.size <= @capacity
+    and @named_size == @entries.count((key, _) => @names.has(key))
+    and fits(@entries, @names, @capacity)
+    and all_under(@entries, @names, @seed, @threshold)
+    and is_queue_for(@queue, @entries, @names, @seed, @threshold)
+    and @leftovers() <= @capacity
+}
 
 type Queued<K> { hash: Hash, key: K }
 
@@ -83,7 +95,7 @@ type Queued<K> { hash: Hash, key: K }
 // combined.
 pub fn SampleMap.new(capacity: Capacity, seed: u64) -> SampleMap<K, V> {
   claim result.capacity == capacity and result.seed == seed and result.entries.is_empty()
-  claim result.names.is_empty()
+  claim result.is_valid() and result.names.is_empty()
   claim every key: K { result.covers(key) }
 
   map_of(Map(), Set(), capacity, seed, hash_limit)
@@ -94,6 +106,7 @@ pub fn SampleMap.new(capacity: Capacity, seed: u64) -> SampleMap<K, V> {
 pub fn SampleMap.with_names(capacity: Capacity, seed: u64, names: [K]) -> SampleMap<K, V>
     fails TooManyNames {
   claim fails == (Set.of(names).size >= capacity)
+  claim if succeeds { result.is_valid() }
   claim if succeeds {
     result.capacity == capacity and result.seed == seed and result.entries.is_empty()
   }
@@ -114,24 +127,31 @@ pub fn SampleMap.with_names(capacity: Capacity, seed: u64, names: [K]) -> Sample
 // that's covered is in the sample for 1 / rate keys, and as a name it would stand for itself alone,
 // so taking just those would make the estimates too low.
 pub fn SampleMap.add_name(edit self, key: K) fails TooManyNames | AlreadySampling {
+  spec was_valid = (old self).is_valid()
   spec is_new = not (old @names).has(key)
   spec takes_last_place = (old @names).size == (old @capacity) - 1
-  claim (fails TooManyNames) == (is_new and takes_last_place)
-  claim (fails AlreadySampling)
-    == (is_new and not takes_last_place and old @threshold != hash_limit)
+  claim if was_valid { (fails TooManyNames) == (is_new and takes_last_place) }
+  claim if was_valid {
+    (fails AlreadySampling) == (is_new and not takes_last_place and old @threshold != hash_limit)
+  }
+
   claim if fails or not is_new { identical(self, old self) }
   claim if succeeds {
     every name: K { @names.has(name) == (name == key or (old @names).has(name)) }
   }
 
-  claim identical(@entries.get(key), (old @entries).get(key)) and @keeps_others_of(old self, key)
+  claim if was_valid {
+    identical(@entries.get(key), (old @entries).get(key)) and @keeps_others_of(old self, key)
+  }
+
   claim if (old @entries).has(key) {
     identical(@entries, old @entries) and @threshold == old @threshold
   }
 
   // The ordinary keys wouldn't have fitted under any higher threshold.
-  claim @threshold == old @threshold
-    or count_up_to(old @entries, @names, @seed, @threshold) > @capacity - @names.size
+  claim if was_valid and @threshold != old @threshold {
+    count_up_to(old @entries, @names, @seed, @threshold) > @capacity - @names.size
+  }
 
   // No name is picked from a sample: a map only takes one while it covers every key.
   claim if succeeds and is_new {
@@ -173,8 +193,10 @@ pub fn SampleMap.get(self, key: K) -> Lookup<read V> {
   claim match result {
     :kept(value) => identical(@entries.get(key), some(value))
     :absent => @covers(key) and not @entries.has(key)
-    :outside => not @covers(key) and not @entries.has(key)
+    :outside => not @covers(key)
   }
+
+  claim if @is_valid() and result is :outside { not @entries.has(key) }
 
   if not @covers(key) { return :outside }
   if @entries.get(key) is some(value) { :kept(value) } else { :absent }
@@ -182,10 +204,12 @@ pub fn SampleMap.get(self, key: K) -> Lookup<read V> {
 
 // Sets a key's value. Returns false, and stores nothing, if the key is outside the sample.
 pub fn SampleMap.put(edit self, key: K, take value: V) -> ignorable Bool {
-  claim result == @covers(key)
-  claim if result { identical(@entries.get(key), some(old value)) }
-  claim @keeps_others_of(old self, key)
-  claim @only_made_room(old self, key)
+  spec was_valid = (old self).is_valid()
+  claim if was_valid { result == @covers(key) }
+  claim if was_valid and result { identical(@entries.get(key), some(old value)) }
+  claim if was_valid {
+    @keeps_others_of(old self, key) and @only_made_room(old self, key)
+  }
 
   hash = hash_of(key, @seed)
   if not is_covered(key, hash, @names, @threshold) { return false }
@@ -202,9 +226,11 @@ pub fn SampleMap.put(edit self, key: K, take value: V) -> ignorable Bool {
 // doesn't call it, if the key is outside the sample. `change` can't fail, since that would leave a
 // kept key with half an update.
 pub fn SampleMap.update(edit self, key: K, take start: V, change: fn(edit V)) -> ignorable Bool {
-  claim result == @covers(key) and result == @entries.has(key)
-  claim @keeps_others_of(old self, key)
-  claim @only_made_room(old self, key)
+  spec was_valid = (old self).is_valid()
+  claim if was_valid { result == @covers(key) and result == @entries.has(key) }
+  claim if was_valid {
+    @keeps_others_of(old self, key) and @only_made_room(old self, key)
+  }
 
   hash = hash_of(key, @seed)
   if not is_covered(key, hash, @names, @threshold) { return false }
@@ -224,9 +250,8 @@ pub fn SampleMap.remove(edit self, key: K) -> ignorable Lookup<V> {
     :outside => not @covers(key)
   }
 
-  claim not @entries.has(key) and @threshold == old @threshold
-  claim @keeps_others_of(old self, key)
-  claim never panics
+  claim @threshold == old @threshold and @keeps_others_of(old self, key)
+  claim if (old self).is_valid() { not @entries.has(key) }
 
   if not @covers(key) { return :outside }
   value = @entries.swap_remove(key) else return :absent
@@ -251,12 +276,17 @@ pub fn SampleMap.retain(edit self, keep: fn(K, V) -> Bool) {
 
 // Adds a covered key that's absent. Returns false if that key is the one evicted to make room.
 fn SampleMap.admit(edit self, key: K, hash: Hash, take value: V) -> Bool {
-  proved require hash == hash_of(key, @seed) and @covers(key) and not @entries.has(key)
-  claim result == @covers(key)
-  claim if result { identical(@entries.get(key), some(old value)) }
-  claim @keeps_others_of(old self, key)
-  claim @only_made_room(old self, key)
-  claim @leftovers() <= (old self).leftovers()
+  spec can_admit = (old self).is_valid()
+    and hash == hash_of(key, old @seed)
+    and (old self).covers(key)
+    and not (old @entries).has(key)
+  claim if can_admit { @is_valid() and result == @covers(key) }
+  claim if can_admit and result { identical(@entries.get(key), some(old value)) }
+  claim if can_admit { @keeps_others_of(old self, key) }
+  claim if can_admit { @only_made_room(old self, key) }
+  claim if can_admit {
+    @threshold <= old @threshold and @leftovers() <= (old self).leftovers()
+  }
 
   @entries[key] = value
   proof named_keys_fit(@entries, @names)
@@ -270,11 +300,14 @@ fn SampleMap.admit(edit self, key: K, hash: Hash, take value: V) -> Bool {
   places = @capacity - @names.size
   @queue.push(Queued { hash, key }, leaves_before)
   evict(edit @entries, edit @queue, edit @threshold, places, @names, @named_size, proof_only(@seed))
-  prove if @threshold != old @threshold {
+  prove if can_admit and @threshold != old @threshold {
     count_up_to(full, @names, @seed, @threshold) == count_ordinary(full, @names)
   }
 
-  prove if @threshold != old @threshold { all_under(full, @names, @seed, @threshold + 1) }
+  prove if can_admit and @threshold != old @threshold {
+    all_under(full, @names, @seed, @threshold + 1)
+  }
+
   hash < @threshold
 }
 
@@ -319,31 +352,45 @@ fn evict<K: Key + Owned + SampleKey, V>(
   named_size: Size,
   seed: ProofOnly<u64>,
 ) {
-  proved require all_under(entries, names, seed, threshold)
-    and is_queue_for(queue, entries, names, seed, threshold)
-  proved require entries.count((key, _) => names.has(key)) == named_size and places >= 1
-  claim entries.size - named_size <= places and threshold <= old threshold
-  claim entries.count((key, _) => names.has(key)) == named_size
-  claim is_queue_for(queue, entries, names, seed, threshold)
+  spec was_valid = all_under(old entries, names, seed, old threshold)
+    and is_queue_for(old queue, old entries, names, seed, old threshold)
+    and (old entries).count((key, _) => names.has(key)) == named_size
+    and places >= 1
+  claim if was_valid {
+    entries.size - named_size <= places and threshold <= old threshold
+  }
+
+  claim if was_valid { entries.count((key, _) => names.has(key)) == named_size }
+  claim if was_valid { is_queue_for(queue, entries, names, seed, threshold) }
   claim queue.size - entries.size <= old queue.size - old entries.size
-  claim every key: K {
-    identical(
-      entries.get(key),
-      if names.has(key) or hash_of(key, seed) < threshold { (old entries).get(key) } else { none },
-    )
+  claim if was_valid {
+    every key: K {
+      identical(
+        entries.get(key),
+        if names.has(key) or hash_of(key, seed) < threshold {
+          (old entries).get(key)
+        } else {
+          none
+        },
+      )
+    }
   }
 
   // The keys wouldn't have fitted under any higher threshold.
-  claim threshold == old threshold or count_up_to(old entries, names, seed, threshold) > places
+  claim if was_valid and threshold != old threshold {
+    count_up_to(old entries, names, seed, threshold) > places
+  }
 
   // Keys with the same hash have to leave together, since no threshold can separate them.
   while queue.peek() is some(top)
       and (entries.size - named_size > places or top.hash >= threshold) {
-    invariant is_queue_for(queue, entries, names, seed, threshold + 1)
-    invariant entries.count((key, _) => names.has(key)) == named_size
-    invariant every key: K {
-      if entries.has(key) or names.has(key) or hash_of(key, seed) < threshold {
-        identical(entries.get(key), (old entries).get(key))
+    invariant if was_valid { is_queue_for(queue, entries, names, seed, threshold + 1) }
+    invariant if was_valid { entries.count((key, _) => names.has(key)) == named_size }
+    invariant if was_valid {
+      every key: K {
+        if entries.has(key) or names.has(key) or hash_of(key, seed) < threshold {
+          identical(entries.get(key), (old entries).get(key))
+        }
       }
     }
 
@@ -352,9 +399,12 @@ fn evict<K: Key + Owned + SampleKey, V>(
       count_up_to(entries, names, seed, limit) <= count_up_to(old entries, names, seed, limit)
     }
 
-    proof heap_root_is_minimum(queue.items(), leaves_before)
-    prove all_under(entries, names, seed, top.hash + 1)
-    prove count_up_to(entries, names, seed, top.hash) == count_ordinary(entries, names)
+    proof if was_valid { heap_root_is_minimum(queue.items(), leaves_before) }
+    prove if was_valid { all_under(entries, names, seed, top.hash + 1) }
+    prove if was_valid {
+      count_up_to(entries, names, seed, top.hash) == count_ordinary(entries, names)
+    }
+
     if not is_named(top.key, names) and entries.swap_remove(top.key) is not none {
       threshold = top.hash
     }

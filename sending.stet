@@ -87,7 +87,8 @@ fn restored<K: Key + Copy + Owned + SampleKey, V: Owned>(
     == (fits(saved.entries, places.names, places.total)
       and all_under(saved.entries, places.names, saved.seed, saved.threshold))
   claim if result is some(map) {
-    map.capacity == places.total
+    map.is_valid()
+      and map.capacity == places.total
       and identical(map.names, places.names)
       and map.seed == saved.seed
       and map.threshold == saved.threshold

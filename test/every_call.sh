@@ -73,4 +73,4 @@ expected='true true 1, 3 1 10 7 9007199254740992, 1 2 1, 3 2, 6 1'
 [ "$(echo "$printed" | uniq)" = "$expected" ] || { echo "The program printed: $printed"; exit 1; }
 
 # A proof that passes for these types may fail for the next user's, so a release mustn't need any.
-grep -q 'claims=none' out/main.report || { echo "The release proved the package's claims."; exit 1; }
+grep -q 'has no proved claims' out/main.report || { head -1 out/main.report; exit 1; }
