@@ -1,6 +1,6 @@
 import bytes { Bytes }
 import json { Json }
-import ../samplemap { Reserved, SampleMap, Snapshot }
+import ../samplemap { Capacity, Places, Reserved, SampleMap, Snapshot }
 
 type Visits = SampleMap<Text, Int>
 
@@ -153,3 +153,50 @@ test "bytes with any other header for the names are refused" {
   message[each(9..14)] ^= 1
   expect read_bytes(message) is none
 }
+
+// The package's JSON for a Places is written by hand. This is the same type with std's own code.
+type ModelPlaces = plain(Capacity) | reserved(Reserved<Int>)
+ModelPlaces is Json { tag = :untagged }
+
+table Member | text: Str {
+  total      | `"total":5`
+  escaped    | `"t\u006ftal" : 3`
+  zero_total | `"total":0`
+  text_total | `"total":"5"`
+  names      | `"names":[6,2]`
+  no_names   | `"names":[]`
+  repeats    | `"names":[6,6]`
+  null_names | `"names":null`
+  unknown    | `"totl":{"names":[1]}`
+  version    | `"stet_version":1`
+  later      | `"stet_version":2`
+}
+
+// What each of json's readers makes of a text: the value, written out again, or why it's refused.
+fn readings<T: Json + Owned>(text: Str) -> List<Text> {
+  [
+    json.encode(json.try_decode<T>(text)),
+    json.encode(json.decode<T>(text)) catch e { "{e}" },
+    json.encode(json.decode_strict<T>(text)) catch e { "{e}" },
+    json.encode(json.decode_saved<T>(text)) catch e { "{e}" },
+    json.encode(json.parse(text).root().decode<T>()) catch e { "{e}" },
+  ]
+}
+
+test "a capacity that isn't a record is read, written and refused as std would" {
+  text =
+    each("2", "9223372036854775807", "0", "-1", "2.5", "1e30", `"2"`, "null", "true", "[2]", "")
+  expect readings<Places<Int>>(text) == readings<ModelPlaces>(text)
+}
+
+fn expect_read_as_std_would(members: [Member]) {
+  text = "\{" + members.map(member => member.text).join(",") + "}"
+  expect readings<Places<Int>>(text) == readings<ModelPlaces>(text)
+}
+
+test "a record of names is read, written and refused as std would" {
+  members = [each(Member.all), each(Member.all), each(Member.all)]
+  for size in 0..=3 { expect_read_as_std_would(members[..size]) }
+}
+
+test "a longer record of names is too" (members: List<Member>) { expect_read_as_std_would(members) }
