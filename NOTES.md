@@ -24,6 +24,8 @@ To allow covered keys, either rule 10 has to give way, or a late name has to kee
 14. A map with no names gives the answers that it did before there were names, at the same speed.
 15. A map's names can grow, but none is ever dropped from it. Whether it takes a name never depends on a hash.
 16. A call that fails leaves the map as it was.
+17. A program that adds the package can be released, whichever calls it makes.
+18. A project that saved maps with an earlier version can upgrade by confirming alone, and loses no data.
 
 ## Other rules
 - Ordinary keys with the same hash are evicted together, so a map can have fewer keys than its capacity just after an eviction.

@@ -132,7 +132,28 @@ The bytes have the same records, fields and lists, in Stet's binary format (`ste
 
 A reader refuses a message whose names leave no ordinary place, whose ordinary keys outnumber their places, or that has an ordinary key which isn't under its threshold.
 
-A release from before there were names refuses a map that has any, in both forms, since its `capacity` isn't a number. So upgrade the readers before you give a writer names. If your project has recorded a map with `stet accept`, `stet check` will ask you to confirm that old data reads as it did, which it does.
+A release from before there were names refuses a map that has any, in both forms, since its `capacity` isn't a number. So upgrade the readers before you give a writer names.
+
+## Upgrading a project that saves maps
+If your project has recorded a map with `stet accept`, it won't build with this version until you confirm that old data reads as it did, which it does.
+
+1. Run `stet accept` with the version that you have, and commit. Change none of your own saved types until you've finished.
+2. Run `stet add PATH/TO/samplemap acme/samplemap`.
+3. Run the command for your project in the table below. If one of your own types has the same name as one in it, use the longer names that `stet check` prints.
+4. Commit saved/, deps/ and package.stet, and run `stet release`.
+
+| Recorded with | Saved as | Command |
+|-|-|-|
+| 17a68ef | JSON, bytes or both | `stet accept SampleMap:same Snapshot:same saved:same` |
+| 3328b1f | JSON | `stet accept Snapshot:same saved:same` |
+| 3328b1f | bytes | `stet accept Places:same saved:same` |
+| 3328b1f | both | `stet accept Places:same Snapshot:same saved:same` |
+
+17a68ef is the version from before there were names, and 3328b1f is the one just before this.
+
+- **No saved data is converted or lost.** The command only adds a file to saved/. Each map reads as it did, and is written as the same JSON or bytes. You never need `:lost`.
+- **`saved:same` vouches for all of your saved types,** and not just for maps, which is why they mustn't change in the same step. Stet asks for it because it fails to read its own copy of the earlier package ("Stet can't compare the saved types with today's").
+- **Going back.** Stet warns that your last release "drops or refuses" or "loses" such data, since it can't compare the code. In fact, 3328b1f reads every map that this version writes, and 17a68ef every map that has no names. **But if your data is in a Stet store, treat the upgrade as one-way,** and take a backup first: by `stet doc SCHEMAS`, no earlier release can start on the data after `saved:same`.
 
 ## Keys and seeds
 Text, Int, u32, u64, `uuid.Uuid` and pairs of keys work as they are. For a type of your own, add each field that `==` compares:
@@ -156,7 +177,7 @@ Someone who knows the seed and chooses keys can stay out of the sample, or crowd
 A key's hash won't change between releases. Start with a state of 0. For each part of the key, the next state is the SipHash-1-3 of the state's 8 bytes and then the part's bytes, keyed by the seed's 8 bytes and 8 zeros. Integers are 8 bytes, little-endian, text is UTF-8, and a UUID is its 16 bytes. The hash is `(state >> 11) | 1`, and the threshold starts at 2^53.
 
 ## What's proved
-The proofs are about calls that return, and use particular types and closures, such as Int keys with counts and Text keys with lists of events (proved.stet). They don't cover your own types and closures, except that `stet prove` checks that your key adds a part to its hash.
+The proofs are about calls that return, and use particular types and closures, such as Int keys with counts and Text keys with lists of events (proved.stet). They don't cover your own types and closures, except that `stet prove` checks that your key adds a part to its hash. Most are about maps that meet `is_valid()`, which each call is proved to make and to keep. To rely on one in a claim of your own, say that your map meets it.
 
 - **Histories.** After any series of `update`, `put`, `remove`, `retain` and `add_name`, a kept key has its whole history, a key that's called absent really is, and a covered key is never called outside.
 - **Names.** `with_names` fails exactly when the names leave no ordinary place. A map names just the keys in its list and those that `add_name` has taken, and never drops one. A named key is always covered, and never misses an update.
@@ -177,10 +198,11 @@ The proofs are about calls that return, and use particular types and closures, s
 - That a map with names has the threshold, ordinary keys and standard error of a smaller map without them, and that the ends of its ranges are that map's plus the named keys (tests/naming.tests).
 - Each range and standard error, against its formula, at about 1,700 rates from 2^-53 to 1 and at generated ones (tests/rates.tests).
 - That a count's range holds for at least 94% of seeds. The chance is worked out across the same span of rates, for groups with few keys kept or evicted, and measured on maps of up to five keys.
-- The exact JSON and bytes of a map, for each kind of key, and with names for Ints, Texts and records (tests/formats.tests), and the refusal of a message that's cut short or lacks a field. That an earlier release refuses names is tested with a copy of the record that it reads.
-- That a new program can add the package (test/import.sh).
+- The exact JSON and bytes of a map, for each kind of key, and with names for Ints, Texts and records (tests/formats.tests), and the refusal of a message that's cut short or lacks a field. That an earlier release refuses names is tested with a copy of the record that it reads. The JSON of `capacity` is written by hand, and is compared with what std's own code reads, writes and refuses.
+- That a new project can add the package and release the programs above (test/import.sh), and one that makes every call with each kind of key (test/every_call.sh).
+- The steps for upgrading, from both versions and for each format (test/upgrade.sh). They haven't been tried on a store.
 - That the bytes which a call allocates are limited by the map's capacity, and that removals seldom rebuild the queue, even with 100,000 names. Nor does adding names. Times are only measured, by the benchmark.
 
 tests/model.tests also runs generated steps, combinations and comparisons against a model of the whole population, with colliding hashes, differing names and names that are added on the way.
 
-Two things are checked at run time, and would panic: that `update` finds the key that it has just found or admitted, and that the count of named keys doesn't overflow.
+Three things are checked at run time, and would panic: that `update` finds the key that it has just found or admitted, that the count of named keys doesn't overflow, and that it's from 0 to the number of entries. The last is also proved. So code under `must not panic` can't add or remove a key, merge or call `estimate_size`, though code under `must only panic explicitly` can.

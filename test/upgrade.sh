@@ -1,6 +1,6 @@
 #!/bin/sh
 # A project that recorded a saved map with an earlier version has to take this one by confirming
-# alone, and then read what it saved. This tries each such version, with each format.
+# alone, and then read what it saved. This tries README.md's steps for each version and format.
 set -eu
 package=$PWD
 folder=$(mktemp -d)
@@ -65,6 +65,8 @@ END
   before=$(stet run)
 
   stet add "$package" acme/samplemap
+  grep -q "^| $1 | [^|]*$2[^|]* | .stet accept $3. |" "$package/README.md" ||
+    { echo "README.md doesn't give this command: stet accept $3"; exit 1; }
   stet accept $3
   stet release
   after=$(out/main "$before")
