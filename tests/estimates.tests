@@ -346,3 +346,51 @@ test "a range holds for 94% of seeds in the smallest maps, for a group of any si
     for tally in hits { expect F64(tally) / 20_000.0 >= 0.94 }
   }
 }
+
+// The keys under `staying` stay, while each round puts a batch of new keys and then removes them.
+fn after_turnover(
+  capacity: Int,
+  staying: Int,
+  rounds: Int,
+  batch: Int,
+  seed: u64,
+) -> SampleMap<Int, Int> {
+  var map = spending(0, staying, capacity, seed)
+  for round in 0..rounds {
+    first = 1000 + round * batch
+    for id in first..first + batch { map.put(id, 1) }
+    for id in first..first + batch { map.remove(id) }
+  }
+
+  map
+}
+
+test "the range of a small map's size holds when keys come and go" {
+  set_time_limit(120s)
+  (capacity, staying, rounds, batch) =
+    each((1, 1, 30, 1), (2, 1, 400, 2), (4, 2, 150, 3), (7, 3, 400, 5))
+  var hits = 0
+  for seed in 0..20_000 {
+    size = after_turnover(capacity, staying, rounds, batch, u64(seed)).estimate_size()
+    hits += Int(size.includes(F64(staying)))
+  }
+
+  expect hits >= 19_000
+}
+
+test "the range of a key that many small maps share holds when they're merged" {
+  set_time_limit(120s)
+  var hits = 0
+  for seed in 0..20_000 {
+    var all = SampleMap<Int, Int>.new(1000, u64(seed))
+    for visitor in 1000..1030 {
+      var map = spending(0, 1, 1, u64(seed))
+      map.put(visitor, 1)
+      all = all.merge(map, (x, _) => x)
+    }
+
+    hits += Int(all.estimate_count((id, _) => id == 0).includes(1.0))
+  }
+
+  expect hits >= 19_000
+}
