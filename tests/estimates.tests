@@ -394,3 +394,61 @@ test "the range of a key that many small maps share holds when they're merged" {
 
   expect hits >= 19_000
 }
+
+type Room = Int where 1 <= it <= 6
+type Few = Int where 1 <= it <= 4
+type Rounds = Int where 10 <= it <= 40
+
+// What may happen to a map. None of it depends on a hash.
+type Event =
+  | arrive(keys: Few)
+  | leave(keys: Few)
+  | turnover(rounds: Rounds, batch: Few)
+  | merge(maps: Rounds, capacity: Room, visitors: Few)
+
+type History = List<Event> where it.size <= 5
+
+// Returns the map, and how many of the ids from 0 up are in its population. Visitors start at 1000.
+fn after(history: History, capacity: Room, seed: u64) -> (SampleMap<Int, Int>, Int) {
+  var map = spending(0, 1, capacity, seed), size = 1, visitor = 1000
+  for event in history {
+    match event {
+      :arrive(keys) => for _ in 0..keys {
+        map.put(size, 1)
+        size += 1
+      }
+      :leave(keys) => for _ in 0..min(keys, size) {
+        size -= 1
+        map.remove(size)
+      }
+      :turnover(rounds, batch) => for _ in 0..rounds {
+        for id in visitor..visitor + batch { map.put(id, 1) }
+        map.retain((id, _) => id < 1000)
+        visitor += batch
+      }
+      :merge(maps, room, visitors) => for _ in 0..maps {
+        var other = spending(0, size, room, seed)
+        for id in visitor..visitor + visitors { other.put(id, 1) }
+        map = map.merge(other, (x, _) => x)
+        visitor += visitors
+      }
+    }
+  }
+
+  (map, size)
+}
+
+// A range that holds for 96% of seeds would fail this less than once in a billion histories.
+test "a range holds for 94% of seeds, however keys came, went or were merged" (
+  history: History,
+  capacity: Room,
+) {
+  set_time_limit(120s)
+  var hits = 0
+  for seed in 0..4000 {
+    (map, size) = after(history, capacity, u64(seed))
+    hits += Int(map.estimate_count((id, _) => id < 1000).includes(F64(size)))
+  }
+
+  expect hits >= 3760
+}

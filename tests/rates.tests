@@ -103,18 +103,24 @@ test "each kept key stands for 1 / rate keys at any threshold" (seed: u64, bits:
   expect_overlap(threshold, threshold + rng.below(full - threshold + 1))
 }
 
-// The chance of a range that includes the truth, if each key is kept with a chance of `rate`.
-// `counts` has the answer for each number of kept keys, and any larger number is taken as a miss.
-fn chance_of_holding(truth: F64, rate: F64, counts: [Count]) -> F64 {
+// The chance that the number of kept keys is at most `most` and passes a test, if each of `size`
+// keys is kept with a chance of `rate`.
+fn chance_of(size: F64, rate: F64, most: Int, passes: fn(Int) -> Bool) -> F64 {
   // The binomial distribution's terms can be too small for an F64, so this follows their logarithm.
-  var chance = 0.0, term = truth * (1.0 - rate).ln()
-  for kept, count in counts {
-    if F64(kept) > truth { break }
-    if count.low <= truth <= count.high { chance += term.exp() }
-    term += ((truth - F64(kept)) / F64(kept + 1) * rate / (1.0 - rate)).ln()
+  var chance = 0.0, term = size * (1.0 - rate).ln()
+  for kept in 0..=most {
+    if F64(kept) > size { break }
+    if passes(kept) { chance += term.exp() }
+    term += ((size - F64(kept)) / F64(kept + 1) * rate / (1.0 - rate)).ln()
   }
 
   chance
+}
+
+// The chance of a range that includes the truth. `counts` has the answer for each number of kept
+// keys, and any larger number is taken as a miss.
+fn chance_of_holding(truth: F64, rate: F64, counts: [Count]) -> F64 {
+  chance_of(truth, rate, counts.size - 1, kept => counts[kept].low <= truth <= counts[kept].high)
 }
 
 // This works the chance out, and so has no sampling error to allow for.
@@ -128,6 +134,26 @@ test "a range has a 94.5% chance of holding, at any rate and however few keys ar
       for truth in [max(count.low.ceil() - 1.0, 0.0), count.high.floor() + 1.0] {
         expect chance_of_holding(truth, rate_at(threshold), counts) >= 0.945
       }
+    }
+  }
+}
+
+// The chance that at most `kept` of `size` keys are kept.
+fn chance_of_at_most(kept: Int, size: F64, rate: F64) -> F64 {
+  chance_of(size, rate, kept, _ => true)
+}
+
+// Turnover and merges move a map's rate by how many keys it has kept. So one map can risk a miss at
+// each end at that end's worst rate, and the two chances add up.
+test "each end of a range has at most a 3% chance of missing, at any rate" {
+  for threshold in thresholds() {
+    map = map_at(threshold, 0, 30)
+    rate = rate_at(threshold)
+    for kept in 0..=30 {
+      count = map.estimate_count((_, number) => number < kept)
+      expect chance_of_at_most(kept, count.high.floor() + 1.0, rate) <= 0.03
+      below = count.low.ceil() - 1.0
+      if below >= F64(kept) { expect chance_of_at_most(kept - 1, below, rate) >= 0.97 }
     }
   }
 }
