@@ -17,11 +17,11 @@ To allow covered keys, either rule 10 has to give way, or a late name has to kee
 7. Maps with different seeds are never combined.
 8. A map's JSON and bytes never change, since other builds read them. A map with no names is written as it was before there were names, and a release from then refuses a map that has any.
 9. Each key's hash depends on the seed, so that no ordinary key is sure to be kept.
-10. A count's range holds the true number for at least 94% of seeds, however few of its keys were kept or evicted.
+10. A count's range holds the true number for at least 94% of seeds, however keys came, went or were merged, and however few of them were kept or evicted.
 11. A count is exact while the rate is 1.
 12. Each kept ordinary key stands for 1 / rate keys, at any rate.
 13. A named key is never evicted or outside the sample, never misses an update, and counts as itself alone in every estimate.
-14. A map with no names gives the answers that it did before there were names, at the same speed.
+14. A map with no names gives the answers that it did before there were names, apart from the ends of ranges, at the same speed.
 15. A map's names can grow, but none is ever dropped from it. Whether it takes a name never depends on a hash.
 16. A call that fails leaves the map as it was.
 17. A program that adds the package can be released, whichever calls it makes.
@@ -36,6 +36,6 @@ To allow covered keys, either rule 10 has to give way, or a late name has to kee
 - If a new name would leave no ordinary place and the rate is also under 1, the failure is `TooManyNames`, since a replay at that capacity would fail too.
 - A message has no checksum, since its format can't change. The transport has to protect it.
 - A message that lists a name twice is refused. One with an empty list of names is read as a map with none.
-- While the rate is under 1, a count's range is the named keys that match, plus a 95% score interval for the ordinary ones that allows for half a kept key more at each end. `low` is never below the number of keys that were kept, and is 0 if none was.
+- While the rate is under 1, a count's range is the named keys that match, plus a 95% score interval for the ordinary ones that allows for a whole kept key more at each end. `low` is never below the number of keys that were kept, and is 0 if none was.
 - A sum is an estimate in floating point, and may round even at a rate of 1, as it does with cents or above 2^53. For an exact total, add up the entries. It's infinite if the running total of the named or the ordinary keys overflows an F64, and NaN if the two overflow in opposite directions.
 - `estimate_sum`'s standard error is 0 at a rate of 1. Otherwise it's none only if every kept ordinary key's amount is 0, and not if they merely cancel out.

@@ -5,7 +5,7 @@
 part of samplemap
 
 // A number of keys. The true number is from `low` to `high` for about 95% of seeds or more, and at
-// least 94% however few of those keys were kept or evicted. All three are exact if the rate is 1.
+// least 94% however keys came, went or were merged. All three are exact if the rate is 1.
 pub data Count { value: F64, low: F64, high: F64 }
 
 // A sum over keys. Its standard error is that of the ordinary keys, and 0 if the rate is 1.
@@ -291,8 +291,9 @@ fn rate_under(threshold: Threshold) -> F64 {
   F64(threshold) / F64(hash_limit)
 }
 
-// The range allows for half a kept key more at each end (a continuity correction). Keys are kept
-// whole, so without that it would miss far too often when only a few were kept or evicted.
+// The range allows for a whole kept key more at each end. Keys are kept whole, and turnover or
+// merges can leave the threshold at the very hash of one that left. With the usual half a key (a
+// continuity correction), it would then miss too often when only a few were kept.
 fn scaled_count(kept: Int, rate: F64) -> Count {
   claim if rate == 1.0 {
     result.value == F64(kept) and result.low == F64(kept) and result.high == F64(kept)
@@ -306,8 +307,8 @@ fn scaled_count(kept: Int, rate: F64) -> Count {
   // The population has at least the keys that were kept.
   Count {
     value: seen / rate,
-    low: if kept == 0 { 0.0 } else { max(seen, score_bound(seen - 0.5, rate, -1.0)) },
-    high: score_bound(seen + 0.5, rate, 1.0),
+    low: if kept == 0 { 0.0 } else { max(seen, score_bound(seen - 1.0, rate, -1.0)) },
+    high: score_bound(seen + 1.0, rate, 1.0),
   }
 }
 

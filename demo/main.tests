@@ -4,9 +4,9 @@ test "the demo's records line up, and it shows each kind of lookup" {
   var stdout = FakeStdout.new()
   with Console = edit stdout, Log = FakeLog.new() { expect main() == 0 }
   expect stdout.out.utf8_lossy() == """
-    Customers: 100671 (96372 to 105160), really 100000
-    With tickets: 19372 (17285 to 21706), really 20000
-    Without: 81490 (77118 to 86108), really 80000
+    Customers: 100671 (96347 to 105186), really 100000
+    With tickets: 19372 (17254 to 21740), really 20000
+    Without: 81490 (77086 to 86141), really 80000
     Paid by those with tickets: $854932, really $920000
     Customer 93190 paid $81, and asked about login and refund
     Customer 93190 has 2 tickets

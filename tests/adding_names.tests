@@ -47,7 +47,7 @@ test "naming a key again changes nothing, at any rate" {
 test "an added name stands for itself alone in a count and a sum" {
   size = map_c().estimate_size()
   expect [size.value, size.low, size.high].map(n => n.to_fixed(5))
-    == ["7.71895", "5.00000", "14.49510"]
+    == ["7.71895", "5.00000", "15.56601"]
   sum = map_c().estimate_sum((_, value) => value)
   expect sum.value.to_fixed(5) == "540.32627"
   expect sum.standard_error is some(error) and error.to_fixed(5) == "167.59402"

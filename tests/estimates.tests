@@ -81,21 +81,24 @@ test "a Decimal is added as its value, and large Ints don't overflow" {
   expect map.estimate_sum((_, _) => Int.min_value()).value == 4.0 * F64(Int.min_value())
 }
 
-// The ends of a range are the sizes n for which x, which is 29.5 or 30.5, is 1.96 standard
+// The ends of a range are the sizes n for which x, which is 29 or 31, is 1.96 standard
 // deviations from what's expected. They solve (x - 0.75 * n)^2 = 1.96^2 * n * 0.75 * 0.25.
 test "a count and its range are scaled by the rate" {
   map = kept_at(3, List.filled(30, 1.0) + List.filled(6, -1.0))
   count = map.estimate_count((_, amount) => amount > 0.0)
   expect count.value == 40.0 and map.estimate_size().value == 48.0
-  expect is_near(count.low, 32.847760691617516) and is_near(count.high, 48.55158402378533)
+  expect is_near(count.low, 32.24124886825848) and is_near(count.high, 49.27693160383367)
   expect map.estimate_count((_, _) => true) == map.estimate_size()
 }
 
 test "a range starts at 0 if no key was kept, and never below the keys that were" {
   nothing = kept_at(1, []).estimate_size()
-  expect nothing.value == 0.0 and nothing.low == 0.0 and is_near(nothing.high, 15.262723577019859)
+  expect nothing.value == 0.0 and nothing.low == 0.0 and is_near(nothing.high, 18.667704810055636)
   one = kept_at(1, [1.0]).estimate_size()
-  expect one.value == 4.0 and one.low == 1.0 and is_near(one.high, 21.879418027067068)
+  expect one.value == 4.0 and one.low == 1.0 and is_near(one.high, 24.96077728244588)
+  twenty = kept_at(1, List.filled(20, 1.0)).estimate_size()
+  expect twenty.value == 80.0
+  expect is_near(twenty.low, 51.61127972628546) and is_near(twenty.high, 121.40554228644179)
 }
 
 // The size of a map that has seen the ids under `size`, and the sum of 1 for each, as in a report.
@@ -108,12 +111,13 @@ fn report(size: Int, capacity: Int, places: Int) -> Text {
 }
 
 test "a million keys are estimated from twenty" {
+  expect report(20, 20, 2) == "20.00 20.00 20.00 20.00 0.00"
   expect spending(0, 1_000_000, 20, 7).threshold == 202_550_668_829
-  expect report(1_000_000, 20, 2) == "889377.39 558313.73 1400788.19 889377.39 198868.59"
+  expect report(1_000_000, 20, 2) == "889377.39 540926.25 1427699.13 889377.39 198868.59"
 }
 
 test "a map that has only just overflowed doesn't call its estimates exact" {
-  expect report(10_001, 10_000, 4) == "10000.5742 10000.0000 10002.5597 10000.5742 0.7578"
+  expect report(10_001, 10_000, 4) == "10000.5742 10000.0000 10003.0597 10000.5742 0.7578"
 }
 
 test "finding nothing in a sample isn't taken for certainty" {
@@ -203,8 +207,9 @@ test "ranges include the truth for about 95% of seeds" {
   expect 925 <= sizes <= 975 and 925 <= counts <= 975 and 925 <= sums <= 975
 }
 
-// What a thousand seeds say of a number of keys that's known.
-data Trial { truth: F64, total: F64 = 0.0, hits: Int = 0 }
+// What a thousand seeds say of a number of keys that's known. `most_hits` catches a range that's
+// too wide. It's higher for a group with only some 16 kept keys, whose range should hold for 98%.
+data Trial { truth: F64, most_hits: Int = 975, total: F64 = 0.0, hits: Int = 0 }
 
 fn Trial.add(edit self, count: Count) {
   @total += count.value
@@ -213,11 +218,11 @@ fn Trial.add(edit self, count: Count) {
 
 // The mean's standard deviation is at most 0.8% in these trials, and that of the hits is 7.
 fn Trial.is_fair(self) -> Bool {
-  0.975 < @total / 1000.0 / @truth < 1.025 and 925 <= @hits <= 975
+  0.975 < @total / 1000.0 / @truth < 1.025 and 925 <= @hits <= @most_hits
 }
 
 test "estimates from two maps are unbiased, and their ranges hold, when their thresholds differ" {
-  var only_first = Trial { truth: 200.0 }, both = Trial { truth: 100.0 }
+  var only_first = Trial { truth: 200.0 }, both = Trial { truth: 100.0, most_hits: 990 }
   var only_second = Trial { truth: 150.0 }, either = Trial { truth: 450.0 }
   var low_spenders = Trial { truth: 180.0 }, similarities = 0.0
   for seed in 0..1000 {
@@ -241,7 +246,7 @@ test "estimates from two maps are unbiased, and their ranges hold, when their th
 
 // Each map names some keys that the other has and doesn't name, and some that nobody has.
 test "estimates from two maps are unbiased, and their ranges hold, when their lists differ" {
-  var only_first = Trial { truth: 200.0 }, both = Trial { truth: 100.0 }
+  var only_first = Trial { truth: 200.0 }, both = Trial { truth: 100.0, most_hits: 990 }
   var only_second = Trial { truth: 150.0 }, either = Trial { truth: 450.0 }
   for seed in 0..1000 {
     var a = SampleMap<Int, Int>.with_names(150, u64(seed), List.filled_by(50, i => i * 10))

@@ -111,8 +111,8 @@ fn shown_total(total: Total, places: Int) -> Text {
 
 test "a named key stands for itself alone in a count and a sum" {
   a = map_a()
-  expect shown(a.estimate_size()) == "7.46279, from 5.00000 to 14.70252"
-  expect shown(a.estimate_count((key, _) => key % 2 == 0)) == "3.82093, from 3.00000 to 9.63995"
+  expect shown(a.estimate_size()) == "7.46279, from 5.00000 to 15.90604"
+  expect shown(a.estimate_count((key, _) => key % 2 == 0)) == "3.82093, from 3.00000 to 10.95657"
   expect shown_total(a.estimate_sum((_, value) => value), 5)
     == "445.97639 with an error of 157.05112"
   expect a.estimate_sum((key, _) => Int(key == 6)) == Total { value: 1.0, standard_error: none }
@@ -150,9 +150,9 @@ test "each estimate is the named keys, plus what a map of the ordinary keys give
 
 test "a comparison counts a key that both maps name as itself alone" {
   overlap = map_a().compare(map_b())
-  expect shown(overlap.only_first) == "4.64186, from 3.00000 to 11.23318"
-  expect shown(overlap.both) == "2.82093, from 2.00000 to 8.63995"
-  expect shown(overlap.only_second) == "1.82093, from 1.00000 to 7.63995"
+  expect shown(overlap.only_first) == "4.64186, from 3.00000 to 12.47970"
+  expect shown(overlap.both) == "2.82093, from 2.00000 to 9.95657"
+  expect shown(overlap.only_second) == "1.82093, from 1.00000 to 8.95657"
   expect overlap.similarity is some(similarity) and similarity.to_fixed(5) == "0.30386"
 }
 

@@ -44,8 +44,8 @@ fn expect_count(count: Count, kept: Int, threshold: Threshold) {
   if threshold == full {
     expect count.low == seen and count.high == seen
   } else {
-    low = if kept == 0 { 0.0 } else { max(seen, size_at(-1.96, seen - 0.5, rate)) }
-    expect is_near(count.low, low) and is_near(count.high, size_at(1.96, seen + 0.5, rate))
+    low = if kept == 0 { 0.0 } else { max(seen, size_at(-1.96, seen - 1.0, rate)) }
+    expect is_near(count.low, low) and is_near(count.high, size_at(1.96, seen + 1.0, rate))
   }
 }
 
