@@ -108,7 +108,7 @@ The *population* is what an ordinary Map would hold after the same calls. A map 
 - **Combining** makes a new map with `a`'s capacity, the lower threshold and the names that both maps have. A merge whose ordinary keys don't fit their places goes below that threshold, only as far as it must. To lose nothing, merge into an empty map that has room and the same names. `compare` counts keys as a join covers them, and its similarity is the estimate for both over the sum of its three estimates. Each call on two maps fails with `SeedMismatch` if their seeds differ.
 - **Subtracting** takes away keys, not amounts. For a difference of amounts, use `left_join` and subtract in each pair.
 - **Sending.** `json.encode` and `bytes.encode` write a map, and their decoders read it, if they can write its keys and values. What's written includes the seed and the names, and won't change between releases (see "Messages"). It has no checksum, so your transport has to protect it. A message that has lost an entry can still be accepted, and the map then calls that key absent.
-- **Estimates** from n kept ordinary keys are typically off by one part in √n. A count is exact while the rate is 1. After that, its range holds for at least 94% of seeds, however few of its keys were kept or evicted. The worst case measured is 94.5%, for one key of two in a map with room for one, and a small group's range often holds for 98% or more.
+- **Estimates** from n kept ordinary keys are typically off by one part in √n. A count is exact while the rate is 1. After that, its range holds for at least 94% of seeds, however keys came, went or were merged, so long as that didn't depend on their hashes. It allows for a whole kept key more at each end, so it comes nearest to 95% when many keys are kept. The worst case measured is 95.2%, for 30,000 keys in a map with room for 10,000. The worst with turnover is 95.8%, and with merges 95.7%, each over 20,000 seeds. A small group's range often holds for 98% or more.
 - **Sums** are estimates in floating point, and may round even at a rate of 1, where ten amounts of 0.10 come to 0.9999999999999999 with a standard error of 0. For an exact total of the kept keys, add up `entries` yourself. If a few keys hold most of a sum and you don't name them, the sample usually misses them, and then the sum and its standard error are both too low.
 - **Cost.** A key outside the sample costs one hash, about 10 ns for an Int, and a lookup in the names if there are any. A Str that you pass for a Text key is copied first. Admitting, removing or naming one takes O(log capacity) time, amortized. Memory follows the names and the most keys that the map has held, even during a merge with a far larger one.
 
@@ -197,7 +197,7 @@ The proofs are about calls that return, and use particular types and closures, s
 - The estimates, against answers worked out by hand, including refunds, amounts that cancel out, and tiny and huge ones. Their bias and ranges are tested over a thousand seeds or more, for single maps, merges and comparisons, and for maps that are asked to add names before or after they overflow.
 - That a map with names has the threshold, ordinary keys and standard error of a smaller map without them, and that the ends of its ranges are that map's plus the named keys (tests/naming.tests).
 - Each range and standard error, against its formula, at about 1,700 rates from 2^-53 to 1 and at generated ones (tests/rates.tests).
-- That a count's range holds for at least 94% of seeds. The chance is worked out across the same span of rates, for groups with few keys kept or evicted, and measured on maps of up to five keys.
+- That a count's range holds for at least 94% of seeds. The chance is worked out across the same span of rates, for groups with few keys kept or evicted, and for each end by itself. It's measured on small maps, including after turnover, merges and generated histories of both.
 - The exact JSON and bytes of a map, for each kind of key, and with names for Ints, Texts and records (tests/formats.tests), and the refusal of a message that's cut short or lacks a field. That an earlier release refuses names is tested with a copy of the record that it reads. The JSON of `capacity` is written by hand, and is compared with what std's own code reads, writes and refuses.
 - That a new project can add the package and release the programs above (test/import.sh), and one that makes every call with each kind of key (test/every_call.sh).
 - The steps for upgrading, from both versions and for each format (test/upgrade.sh). They haven't been tried on a store.
