@@ -172,7 +172,7 @@ Keys that differ only in a field that you leave out are kept or evicted together
 
 Each key has to add at least one part, so begin a list with its size, and a variant or an optional with a number for its case. A key that added nothing would be kept under every seed, and inflate your estimates. So `stet prove` and `stet release` refuse an `add_to` unless they can prove that its result's `has_part` is true.
 
-Someone who knows the seed and chooses keys can stay out of the sample, or crowd others out of it. If that matters, use a random seed and keep it private.
+Someone who knows the seed and chooses keys can stay out of the sample, or crowd others out of it. If that matters, use a random seed and keep it private. **Keep it under 2^53,** as `u64(Random.below(1 << 53))` does. Each message has the seed, and many JSON tools round a larger number, such as 12345678901234567891 to 12345678901234567000. The map is then refused, or is read with the wrong seed and won't combine with the others. Larger seeds are allowed, and are safe in bytes and in JSON that only Stet handles.
 
 A key's hash won't change between releases. Start with a state of 0. For each part of the key, the next state is the SipHash-1-3 of the state's 8 bytes and then the part's bytes, keyed by the seed's 8 bytes and 8 zeros. Integers are 8 bytes, little-endian, text is UTF-8, and a UUID is its 16 bytes. The hash is `(state >> 11) | 1`, and the threshold starts at 2^53.
 
