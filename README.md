@@ -112,6 +112,28 @@ The *population* is what an ordinary Map would hold after the same calls. A map 
 - **Sums** are estimates in floating point, and may round even at a rate of 1, where ten amounts of 0.10 come to 0.9999999999999999 with a standard error of 0. For an exact total of the kept keys, add up `entries` yourself. If a few keys hold most of a sum and you don't name them, the sample usually misses them, and then the sum and its standard error are both too low.
 - **Cost.** A key outside the sample costs one hash, about 10 ns for an Int, and a lookup in the names if there are any. A Str that you pass for a Text key is copied first. Admitting, removing or naming one takes O(log capacity) time, amortized. Memory follows the names and the most keys that the map has held, even during a merge with a far larger one.
 
+### Collecting many maps
+A merge builds a new map, so **its time grows with the keys that both maps hold,** however small the second one is. Spare capacity costs nothing. Merging n maps into one, a map at a time, copies all that's been collected each time, so it takes time in proportion to n², until the result is full. For 2,000 maps of 100 keys, that's about 6 s.
+
+Instead, merge each map into its own empty one that has room for the whole result, and then merge those in pairs. Each key is then copied about log₂ n times, and the same maps take about 0.1 s:
+
+```stet
+import acme/samplemap { SampleMap }
+
+fn collected(maps: [SampleMap<Int, Int>]) -> SampleMap<Int, Int> {
+  if maps.size > 1 {
+    half = maps.size / 2
+    return collected(maps[..half]).merge(collected(maps[half..]), (x, y) => x + y)
+  }
+
+  // If your maps have names, make this by `with_names`, with the same list.
+  roomy = SampleMap<Int, Int>.new(1_000_000, 7)
+  if maps is [only] { roomy.merge(only, (x, y) => x + y) } else { roomy }
+}
+```
+
+That gives the same entries, provided that `combine` doesn't depend on how its values are grouped, as adding Ints or joining lists doesn't.
+
 ## Messages
 A map is a record of `capacity`, `seed`, `threshold` and `entries`. With no names, `capacity` is a number. With names, it's a record of `total`, which is the capacity, and `names`, which lists each name once, present or not, in any order. `entries` has the named keys that are present, among the others. In JSON:
 

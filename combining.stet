@@ -13,7 +13,8 @@ SeedMismatch is Shown {
 }
 
 // Returns the keys of either map. `combine` gives the value of a key that's in both. If the
-// ordinary keys don't all fit, the threshold drops further, as it does when a map fills.
+// ordinary keys don't all fit, the threshold drops further, as it does when a map fills. It visits
+// every key of both maps, so collect many maps by merging them in pairs, and not in turn.
 pub fn SampleMap.merge<K, V: Owned + Copy>(
   self,
   other: SampleMap<K, V>,
