@@ -1,11 +1,7 @@
 # Notes
 
 ## Open questions
-**Should a map whose rate is under 1 take a new name?** The ticket for `add_name` asks for any kept or absent key to be named, though each of its cases adds a name at a rate of 1. Under that rate it clashes with the rules below, so the call fails with `AlreadySampling`, and you still have to replay.
-- A key outside the sample may have missed updates, so naming it would break rules 1, 3 and 13.
-- Naming just the covered keys would break rule 10. Each stood for 1 / rate keys and would now stand for itself alone, so nothing would stand for the ones that were refused. With 10,000 customers who spend 10,000,000 / i, a capacity of 1,000 and the top 200 asked for, the range for those 200 held for 0 of 1,000 seeds, and the sum averaged 46% of the truth. With 1,010 customers, at a rate of 0.99, it held for 106.
-
-To allow covered keys, either rule 10 has to give way, or a late name has to keep its weight, which changes rule 13 and the messages.
+None.
 
 ## Rules that must always hold
 1. A kept key has never missed an update.
@@ -26,6 +22,7 @@ To allow covered keys, either rule 10 has to give way, or a late name has to kee
 16. A call that fails leaves the map as it was.
 17. A program that adds the package can be released, whichever calls it makes.
 18. A project that saved maps with an earlier version can upgrade by confirming alone, and loses no data.
+19. A map whose rate is under 1 refuses new names, even for a key that it keeps, since honest estimates matter more than saving a replay.
 
 ## Other rules
 - Ordinary keys with the same hash are evicted together, so a map can have fewer keys than its capacity just after an eviction.
