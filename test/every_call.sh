@@ -2,14 +2,8 @@
 # A program has to be released whichever calls it makes. This releases one that makes them all, with
 # each kind of key, in a new project.
 set -eu
-package=$PWD
-folder=$(mktemp -d)
-trap 'rm -rf "$folder"' EXIT
-
-cd "$folder"
-stet new user tool empty
-cd user
-stet add "$package" acme/samplemap
+. test/user_project.sh
+enter_new_project user "$package"
 
 cat > src/main.stet <<'END'
 import acme/samplemap { Hasher, SampleKey, SampleMap }
@@ -63,14 +57,15 @@ END
 
 # A call that's added to the package has to be added above too.
 for call in $(sed -n 's/^pub fn [A-Za-z]*\.\([a-z_]*\).*/\1/p' "$package"/*.stet); do
-  grep -q "\.$call(" src/main.stet || { echo "The program doesn't call $call."; exit 1; }
+  grep -q "\.$call(" src/main.stet || give_up "The program doesn't call $call."
 done
 
 stet accept
 stet release
 printed=$(out/main)
-expected='true true 1, 3 1 10 7 9007199254740992, 1 2 1, 3 2, 6 1'
-[ "$(echo "$printed" | uniq)" = "$expected" ] || { echo "The program printed: $printed"; exit 1; }
+
+# Each kind of key prints the same line.
+expect_text "$(echo "$printed" | uniq)" 'true true 1, 3 1 10 7 9007199254740992, 1 2 1, 3 2, 6 1'
 
 # A proof that passes for these types may fail for the next user's, so a release mustn't need any.
-grep -q 'has no proved claims' out/main.report || { head -1 out/main.report; exit 1; }
+grep -q 'has no proved claims' out/main.report || give_up "$(head -1 out/main.report)"

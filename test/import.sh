@@ -2,32 +2,36 @@
 # A user's project proves the package's code afresh, and can refuse what this project's own proof
 # accepts. This adds the package to a new project, and releases each of README.md's programs there.
 set -eu
-package=$PWD
-folder=$(mktemp -d)
-trap 'rm -rf "$folder"' EXIT
+. test/user_project.sh
+enter_new_project user "$package"
 
-cd "$folder"
-stet new user tool empty
-cd user
-stet add "$package" acme/samplemap
+# Prints the first block of the language $2 that's under README.md's heading $1.
+readme_block() {
+  awk -v heading="$1" -v fence="\`\`\`$2" '
+    is_inside && /^```/ { exit }
+    is_inside { print; next }
+    /^#+ / { sub(/^#+ /, ""); is_under_heading = ($0 == heading) }
+    is_under_heading && $0 == fence { is_inside = 1 }
+    END { exit !is_inside }
+  ' "$package/README.md" || give_up "README.md has no $2 block under: $1" >&2
+}
 
-# Releases README.md's sample number $1, followed by any code in $3, and expects it to print $2.
+# Releases the program under the heading $1, followed by any code in $3, and expects it to print $2.
 expect_released() {
-  awk -v wanted="$1" '/^```/ { inside = 0 } inside; /^```stet/ { inside = ++count == wanted }' \
-    "$package/README.md" > src/main.stet
+  readme_block "$1" stet > src/main.stet
   echo "${3-}" >> src/main.stet
   stet release
   printed=$(out/main)
-  [ "$printed" = "$2" ] || { echo "README.md's sample $1 printed: $printed"; exit 1; }
+  expect_text "$printed" "$2"
 }
 
-expect_released 1 'not in the sample
+expect_released 'samplemap' 'not in the sample
 about 23872 customers spent about $477437'
-expect_released 2 'about $115248224'
-expect_released 3 ''
+expect_released 'Keys that you name' 'about $115248224'
+expect_released 'Naming a key later' ''
 
 # Collecting maps in pairs gives what merging them in turn does.
-expect_released 4 'true true' 'fn main() {
+expect_released 'Collecting many maps' 'true true' 'fn main() {
   var maps = List<SampleMap<Int, Int>>(), in_turn = SampleMap<Int, Int>.new(1_000_000, 7)
   for first in 0..1100 by 100 {
     var map = SampleMap<Int, Int>.new(100, 7)

@@ -2,9 +2,7 @@
 # A project that recorded a saved map with an earlier version has to take this one by confirming
 # alone, and then read what it saved. This tries README.md's steps for each version and format.
 set -eu
-package=$PWD
-folder=$(mktemp -d)
-trap 'rm -rf "$folder"' EXIT
+. test/user_project.sh
 
 for version in 17a68ef 3328b1f; do
   if ! git cat-file -e "$version"; then
@@ -12,40 +10,44 @@ for version in 17a68ef 3328b1f; do
     exit 0
   fi
 
-  git archive --prefix="$version/" "$version" | tar -x -C "$folder"
+  git archive --prefix="$version/" "$version" | tar -x -C "$scratch"
 done
 
-# Each of these is the code that saves a State in some format, as `saved` and `restored`.
-JSON='import json { Json }
+# Each of these prints the code that saves a State, as the functions `saved` and `restored`.
+json_code() {
+  cat <<'END'
+import json { Json }
 
 State is Json { is_saved = true }
 
 fn saved(state: State) -> Text { json.encode(state) }
-fn restored(text: Str) -> State? { json.try_decode<State>(text) }'
+fn restored(text: Str) -> State? { json.try_decode<State>(text) }
+END
+}
 
-bytes='import bytes { Bytes }
+bytes_code() {
+  cat <<'END'
+import bytes { Bytes }
 import codec
 
 State is Bytes
 
 fn saved(state: State) -> Text { codec.hex(bytes.encode(state)) }
-fn restored(text: Str) -> State? { bytes.try_decode<State>(try codec.from_hex(text)) }'
+fn restored(text: Str) -> State? { bytes.try_decode<State>(try codec.from_hex(text)) }
+END
+}
 
-both="import bytes { Bytes }
-$JSON
+# Prints a program that saves a map in the format $1. Given what it saved, it reads that instead,
+# and saves it again.
+program() {
+  echo 'import acme/samplemap { SampleMap }'
+  case $1 in
+    JSON) json_code ;;
+    bytes) bytes_code ;;
+    both) echo 'import bytes { Bytes }'; json_code; echo 'State is Bytes' ;;
+  esac
 
-State is Bytes"
-
-# Upgrades a project from version $1 whose format is $2, by confirming the words in $3. It has to
-# save the text $4, both before and after.
-expect_upgraded() {
-  cd "$folder"
-  stet new "from_$1_$2" tool empty
-  cd "from_$1_$2"
-  eval "format=\$$2"
-  cat > src/main.stet <<END
-import acme/samplemap { SampleMap }
-$format
+  cat <<'END'
 
 data State { spent: SampleMap<Int, Int> }
 
@@ -60,24 +62,38 @@ fn main() {
   Console.print(saved(state))
 }
 END
-  stet add "../$1" acme/samplemap
-  stet accept
-  before=$(stet run)
-
-  stet add "$package" acme/samplemap
-  grep -q "^| $1 | [^|]*$2[^|]* | .stet accept $3. |" "$package/README.md" ||
-    { echo "README.md doesn't give this command: stet accept $3"; exit 1; }
-  stet accept $3
-  stet release
-  after=$(out/main "$before")
-  [ "$before" = "$4" ] && [ "$after" = "$4" ] || { echo "It saved $before, then $after."; exit 1; }
 }
 
-text='{"spent":{"capacity":2,"seed":7,"threshold":9007199254740992,"entries":[[6,70]]}}'
-hex=8196278491a5c1bae9ecabed021e000000000000200762061846
-expect_upgraded 17a68ef JSON 'SampleMap:same Snapshot:same saved:same' "$text"
-expect_upgraded 17a68ef bytes 'SampleMap:same Snapshot:same saved:same' "$hex"
-expect_upgraded 17a68ef both 'SampleMap:same Snapshot:same saved:same' "$text"
-expect_upgraded 3328b1f JSON 'Snapshot:same saved:same' "$text"
-expect_upgraded 3328b1f bytes 'Places:same saved:same' "$hex"
-expect_upgraded 3328b1f both 'Places:same Snapshot:same saved:same' "$text"
+# Prints what that program has to save in the format $1, with every version.
+saved_in() {
+  case $1 in
+    JSON | both)
+      echo '{"spent":{"capacity":2,"seed":7,"threshold":9007199254740992,"entries":[[6,70]]}}' ;;
+    bytes) echo 8196278491a5c1bae9ecabed021e000000000000200762061846 ;;
+  esac
+}
+
+# Upgrades a project from the version $1, whose format is $2, by confirming the words in $3.
+expect_upgraded() {
+  version=$1 format=$2 words=$3
+  enter_new_project "from_${version}_$format" "$scratch/$version"
+  program "$format" > src/main.stet
+  stet accept
+  before=$(stet run)
+  expect_text "$before" "$(saved_in "$format")"
+
+  stet add "$package" acme/samplemap
+  grep -q "^| $version | [^|]*$format[^|]* | .stet accept $words. |" "$package/README.md" ||
+    give_up "README.md doesn't give this command: stet accept $words"
+  stet accept $words
+  stet release
+  after=$(out/main "$before")
+  expect_text "$after" "$before"
+}
+
+expect_upgraded 17a68ef JSON 'SampleMap:same Snapshot:same saved:same'
+expect_upgraded 17a68ef bytes 'SampleMap:same Snapshot:same saved:same'
+expect_upgraded 17a68ef both 'SampleMap:same Snapshot:same saved:same'
+expect_upgraded 3328b1f JSON 'Snapshot:same saved:same'
+expect_upgraded 3328b1f bytes 'Places:same saved:same'
+expect_upgraded 3328b1f both 'Places:same Snapshot:same saved:same'
