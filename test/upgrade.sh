@@ -1,10 +1,10 @@
 #!/bin/sh
-# A project that recorded a saved map with an earlier version has to take this one by confirming
-# alone, and then read what it saved. This tries README.md's steps for each version and format.
+# A project that recorded a saved map with an earlier version has to take this one, and then read
+# what it saved. This tries README.md's steps for each version and format.
 set -eu
 . test/user_project.sh
 
-for version in 17a68ef 3328b1f; do
+for version in 17a68ef 3328b1f b709b62; do
   if ! git cat-file -e "$version"; then
     echo "This copy's history doesn't have $version." > "$SKIP_FILE"
     exit 0
@@ -73,9 +73,10 @@ saved_in() {
   esac
 }
 
-# Upgrades a project from the version $1, whose format is $2, by confirming the words in $3.
+# Upgrades a project from the version $1, whose format is $2, by confirming the words in $3. With
+# no words, it has to be released without another `stet accept`.
 expect_upgraded() {
-  version=$1 format=$2 words=$3
+  version=$1 format=$2 words=${3-}
   enter_new_project "from_${version}_$format" "$scratch/$version"
   program "$format" > src/main.stet
   stet accept
@@ -83,9 +84,12 @@ expect_upgraded() {
   expect_text "$before" "$(saved_in "$format")"
 
   stet add "$package" acme/samplemap
-  grep -q "^| $version | [^|]*$format[^|]* | .stet accept $words. |" "$package/README.md" ||
-    give_up "README.md doesn't give this command: stet accept $words"
-  stet accept $words
+  if [ -n "$words" ]; then
+    grep -q "^| $version | [^|]*$format[^|]* | .stet accept $words. |" "$package/README.md" ||
+      give_up "README.md doesn't give this command: stet accept $words"
+    stet accept $words
+  fi
+
   stet release
   after=$(out/main "$before")
   expect_text "$after" "$before"
@@ -97,3 +101,6 @@ expect_upgraded 17a68ef both 'SampleMap:same Snapshot:same saved:same'
 expect_upgraded 3328b1f JSON 'Snapshot:same saved:same'
 expect_upgraded 3328b1f bytes 'Places:same saved:same'
 expect_upgraded 3328b1f both 'Places:same Snapshot:same saved:same'
+expect_upgraded b709b62 JSON
+expect_upgraded b709b62 bytes
+expect_upgraded b709b62 both
