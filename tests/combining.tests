@@ -1,16 +1,10 @@
 import ../samplemap { SampleMap, SeedMismatch }
-
-// Counts each id from `start` up to `end` once.
-fn counted(start: Int, end: Int, capacity: Int, seed: u64 = 7) -> SampleMap<Int, Int> {
-  var map = SampleMap<Int, Int>.new(capacity, seed)
-  for id in start..end { map.put(id, 1) }
-  map
-}
+import ./helpers { spending }
 
 test "different seeds are refused, even for empty maps" {
   size = each(0, 100)
-  a = counted(0, size, 10, seed: 1)
-  b = counted(0, size, 10, seed: 2)
+  a = spending(0, size, 10, seed: 1)
+  b = spending(0, size, 10, seed: 2)
   expect a.merge(b, (x, y) => x + y) fails SeedMismatch {}
   expect a.join(b) fails SeedMismatch {}
   expect a.left_join(b) fails SeedMismatch {}
@@ -18,7 +12,7 @@ test "different seeds are refused, even for empty maps" {
 }
 
 test "a refusal says why, and doesn't name the seeds" {
-  _ = counted(0, 5, 10, seed: 1).join(counted(0, 5, 10, seed: 2)) catch e {
+  _ = spending(0, 5, 10, seed: 1).join(spending(0, 5, 10, seed: 2)) catch e {
     expect "{e}" == "the maps have different seeds"
     return
   }
@@ -41,17 +35,17 @@ test "merged shards are the map that would have seen every event" {
 }
 
 test "a merge with room uses exactly the lowest threshold" {
-  a = counted(0, 1000, 20)
-  b = counted(1000, 1500, 20)
+  a = spending(0, 1000, 20)
+  b = spending(1000, 1500, 20)
   merged = SampleMap<Int, Int>.new(40, 7).merge(a, (x, y) => x + y).merge(b, (x, y) => x + y)
   expect merged.threshold == min(a.threshold, b.threshold) and merged.entries.size > 20
 }
 
 test "a key that the other map evicted isn't reported as missing from it" {
-  all = counted(0, 100, 100)
-  few = counted(0, 100, 5)
+  all = spending(0, 100, 100)
+  few = spending(0, 100, 5)
   expect all.subtract(few).entries.is_empty()
-  expect all.left_join(few).entries.all((_, pair) => pair.1 == 1)
+  expect all.left_join(few).entries.all((id, pair) => pair.1 == id % 10)
   expect all.join(few).entries.size == 5
 }
 

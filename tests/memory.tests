@@ -1,26 +1,17 @@
 import bytes
 import sim
-import ../samplemap { SampleMap }
-
-type Counts = SampleMap<Int, Int>
-
-// Offers each id under `size` to a new map.
-fn counted(size: Int, capacity: Int, seed: u64 = 7) -> Counts {
-  var map = Counts.new(capacity, seed)
-  for id in 0..size { map.put(id, 1) }
-  map
-}
+import ./helpers { Amounts, spending }
 
 // A copy of a map gets a hash table as large as the original's, spare room included.
-fn bytes_to_copy(map: Counts) -> Int {
-  var copies = List<Counts>()
+fn bytes_to_copy(map: Amounts) -> Int {
+  var copies = List<Amounts>()
   copies.reserve(1)
   sim.bytes_allocated(() => copies.push(map))
 }
 
 test "a small map is still small after a large one is merged into it" {
-  merged = Counts.new(10, 7).merge(counted(20_000, 20_000), (x, y) => x + y)
-  direct = counted(20_000, 10)
+  merged = Amounts.new(10, 7).merge(spending(0, 20_000, 20_000), (x, y) => x + y)
+  direct = spending(0, 20_000, 10)
   expect merged.entries == direct.entries
   expect bytes_to_copy(merged) <= 2 * bytes_to_copy(direct)
 }
@@ -29,7 +20,7 @@ type Room = Int where 1 <= it <= 20
 type Crowd = Int where 0 <= it <= 3000
 type Call = put_each | merge | join | left_join | subtract | compare | send
 
-fn make_call(call: Call, edit small: Counts, other: Counts) {
+fn make_call(call: Call, edit small: Amounts, other: Amounts) {
   match call {
     :put_each => {
       for id, count in other.entries { small.put(id, count) }
@@ -39,7 +30,7 @@ fn make_call(call: Call, edit small: Counts, other: Counts) {
     :left_join => _ = small.left_join(other)
     :subtract => _ = small.subtract(other)
     :compare => _ = small.compare(other)
-    :send => _ = bytes.try_decode<Counts>(bytes.encode(small))
+    :send => _ = bytes.try_decode<Amounts>(bytes.encode(small))
   }
 }
 
@@ -52,24 +43,24 @@ test "each call's memory is limited by the map's capacity, however many keys it'
   other_keys: Crowd,
   seed: u64,
 ) {
-  other = counted(other_keys, 3000, seed)
+  other = spending(0, other_keys, 3000, seed)
   for call in Call.all {
-    var small = counted(own_keys, capacity, seed)
+    var small = spending(0, own_keys, capacity, seed)
     expect sim.bytes_allocated(() => make_call(call, edit small, other)) <= 1000 + 300 * capacity
   }
 }
 
 test "a small map needs little memory to be combined with one that has many names" {
   ids = List.filled_by(20_000, id => id)
-  var other = Counts.with_names(20_001, 7, ids)
+  var other = Amounts.with_names(20_001, 7, ids)
   for id in ids { other.put(id, 1) }
   for call in Call.all {
-    var small = Counts.with_names(10, 7, [1, 2, -3])
+    var small = Amounts.with_names(10, 7, [1, 2, -3])
     expect sim.bytes_allocated(() => make_call(call, edit small, other)) <= 1000 + 300 * 10
   }
 }
 
 test "a name that's repeated takes no more memory" {
-  repeated = Counts.with_names(10, 7, List.filled(20_000, 6))
-  expect bytes_to_copy(repeated) <= 2 * bytes_to_copy(Counts.with_names(10, 7, [6]))
+  repeated = Amounts.with_names(10, 7, List.filled(20_000, 6))
+  expect bytes_to_copy(repeated) <= 2 * bytes_to_copy(Amounts.with_names(10, 7, [6]))
 }

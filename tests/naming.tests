@@ -1,32 +1,19 @@
-// Maps that name some keys. With seed 7, the keys 0 to 11 are in this order, from the lowest hash
-// to the highest: 10, 0, 9, 7, 8, 3, 5, 1, 11, 4, 2, 6.
+// Maps that name some keys from the start. helpers.tests gives the order of the keys' hashes.
 import ../samplemap { Count, SampleMap, SeedMismatch, TooManyNames, Total }
+import ./helpers { Amounts, count_text, hash_of_7, hash_of_8, kept_keys, total_text, two_names }
 
-type Amounts = SampleMap<Int, Int>
-
-// The hashes of 8 and 7.
-const threshold_of_a = 4_946_487_344_322_113
-const lowered_threshold = 2_771_575_740_111_101
-
-fn map_a() -> Amounts {
-  var map = Amounts.with_names(5, 7, [6, 2, 6])
-  for key in 0..10 { map.put(key, 10 * (key + 1)) }
-  map
-}
-
-fn map_b() -> Amounts {
+// Names both of the keys that `two_names` does, but lacks 2. It has evicted only 11.
+fn four_names() -> Amounts {
   var map = Amounts.with_names(8, 7, [2, 4, 6, 9])
   for key in [3, 4, 5, 6, 8, 9, 10, 11] { map.put(key, 1) }
   map
 }
 
-fn kept<V: Owned>(map: SampleMap<Int, V>) -> List<Int> { map.entries.keys().sorted() }
-
 test "a named key is absent until it's set, and is then kept whatever its hash" {
   empty = Amounts.with_names(5, 7, [6, 2, 6])
   expect empty.names == Set.of([2, 6]) and empty.get(6) is :absent
-  a = map_a()
-  expect kept(a) == [0, 2, 6, 7, 9] and a.threshold == threshold_of_a and a.get(8) is :outside
+  map = two_names()
+  expect kept_keys(map) == [0, 2, 6, 7, 9] and map.threshold == hash_of_8 and map.get(8) is :outside
 }
 
 test "the names have to leave a place for an ordinary key" {
@@ -38,12 +25,12 @@ test "the names have to leave a place for an ordinary key" {
 }
 
 test "a named key's place stays reserved after it's removed" {
-  var map = map_a()
+  var map = two_names()
   if each(true, false) { map.remove(6) } else { map.retain((key, _) => key != 6) }
   map.put(10, 1)
-  expect map.get(7) is :outside and map.threshold == lowered_threshold and map.get(6) is :absent
+  expect map.get(7) is :outside and map.threshold == hash_of_7 and map.get(6) is :absent
   expect map.put(6, 1)
-  expect kept(map) == [0, 2, 6, 9, 10] and map.threshold == lowered_threshold
+  expect kept_keys(map) == [0, 2, 6, 9, 10] and map.threshold == hash_of_7
 }
 
 test "the ordinary keys are kept as a map of the remaining places would keep them" (seed: u64) {
@@ -68,54 +55,46 @@ fn has_shared_names<V: Owned>(map: SampleMap<Int, V>, threshold: Int) -> Bool {
 }
 
 test "joins and differences name the keys that both maps name" {
-  joined = map_a().join(map_b())
-  expect kept(joined) == [6, 9] and joined.get(2) is :absent and joined.get(4) is :outside
-  expect has_shared_names(joined, threshold_of_a)
+  joined = two_names().join(four_names())
+  expect kept_keys(joined) == [6, 9] and joined.get(2) is :absent and joined.get(4) is :outside
+  expect has_shared_names(joined, hash_of_8)
 
-  difference = map_a().subtract(map_b())
-  expect kept(difference) == [0, 2, 7] and has_shared_names(difference, threshold_of_a)
+  difference = two_names().subtract(four_names())
+  expect kept_keys(difference) == [0, 2, 7] and has_shared_names(difference, hash_of_8)
 
-  left_joined = map_a().left_join(map_b())
-  expect kept(left_joined) == [0, 2, 6, 7, 9] and has_shared_names(left_joined, threshold_of_a)
+  left_joined = two_names().left_join(four_names())
+  expect kept_keys(left_joined) == [0, 2, 6, 7, 9] and has_shared_names(left_joined, hash_of_8)
 }
 
 test "a key that only one map names is ordinary in a join, even if both maps keep it" {
   var plain = Amounts.new(100, 7)
   for key in 0..10 { plain.put(key, 1) }
-  for joined in [map_a().join(plain), plain.join(map_a())] {
-    expect kept(joined) == [0, 7, 9] and joined.names.is_empty() and joined.get(6) is :outside
+  for joined in [two_names().join(plain), plain.join(two_names())] {
+    expect kept_keys(joined) == [0, 7, 9] and joined.names.is_empty() and joined.get(6) is :outside
   }
 }
 
 test "a merge lowers the threshold until its ordinary keys fit their places" {
-  merged = map_a().merge(map_b(), (x, y) => x + y)
-  expect has_shared_names(merged, lowered_threshold)
+  merged = two_names().merge(four_names(), (x, y) => x + y)
+  expect has_shared_names(merged, hash_of_7)
   expect merged.entries == Map.of_pairs([(0, 10), (2, 30), (6, 71), (9, 101), (10, 1)])
 }
 
 test "shared names don't excuse different seeds" {
   other = Amounts.with_names(5, 8, [2, 6])
-  expect map_a().merge(other, (x, y) => x + y) fails SeedMismatch {}
-  expect map_a().join(other) fails SeedMismatch {}
-  expect map_a().compare(other) fails SeedMismatch {}
-}
-
-fn shown(count: Count) -> Text {
-  "{count.value.to_fixed(5)}, from {count.low.to_fixed(5)} to {count.high.to_fixed(5)}"
-}
-
-fn shown_total(total: Total, places: Int) -> Text {
-  error = if total.standard_error is some(error) { error.to_fixed(places) } else { "none" }
-  "{total.value.to_fixed(places)} with an error of {error}"
+  expect two_names().merge(other, (x, y) => x + y) fails SeedMismatch {}
+  expect two_names().join(other) fails SeedMismatch {}
+  expect two_names().compare(other) fails SeedMismatch {}
 }
 
 test "a named key stands for itself alone in a count and a sum" {
-  a = map_a()
-  expect shown(a.estimate_size()) == "7.46279, from 5.00000 to 15.90604"
-  expect shown(a.estimate_count((key, _) => key % 2 == 0)) == "3.82093, from 3.00000 to 10.95657"
-  expect shown_total(a.estimate_sum((_, value) => value), 5)
+  map = two_names()
+  expect count_text(map.estimate_size(), 5) == "7.46279, from 5.00000 to 15.90604"
+  expect count_text(map.estimate_count((key, _) => key % 2 == 0), 5)
+    == "3.82093, from 3.00000 to 10.95657"
+  expect total_text(map.estimate_sum((_, value) => value), 5)
     == "445.97639 with an error of 157.05112"
-  expect a.estimate_sum((key, _) => Int(key == 6)) == Total { value: 1.0, standard_error: none }
+  expect map.estimate_sum((key, _) => Int(key == 6)) == Total { value: 1.0, standard_error: none }
 }
 
 fn plus(named: Int, count: Count) -> Count {
@@ -149,15 +128,15 @@ test "each estimate is the named keys, plus what a map of the ordinary keys give
 }
 
 test "a comparison counts a key that both maps name as itself alone" {
-  overlap = map_a().compare(map_b())
-  expect shown(overlap.only_first) == "4.64186, from 3.00000 to 12.47970"
-  expect shown(overlap.both) == "2.82093, from 2.00000 to 9.95657"
-  expect shown(overlap.only_second) == "1.82093, from 1.00000 to 8.95657"
+  overlap = two_names().compare(four_names())
+  expect count_text(overlap.only_first, 5) == "4.64186, from 3.00000 to 12.47970"
+  expect count_text(overlap.both, 5) == "2.82093, from 2.00000 to 9.95657"
+  expect count_text(overlap.only_second, 5) == "1.82093, from 1.00000 to 8.95657"
   expect overlap.similarity is some(similarity) and similarity.to_fixed(5) == "0.30386"
 }
 
 test "maps that keep only named keys have a similarity, unless those are absent" {
-  var a = map_a(), b = map_b()
+  var a = two_names(), b = four_names()
   a.retain((key, _) => key == 2 or key == 6)
   b.retain((key, _) => key == 6)
   expect a.compare(b).similarity == 0.5
@@ -174,10 +153,10 @@ fn revenue(named: Int, seed: u64) -> Amounts {
 }
 
 test "naming the large accounts narrows the error of a sum" {
-  expect shown_total(revenue(0, 7).estimate_sum((_, spent) => spent), 2)
+  expect total_text(revenue(0, 7).estimate_sum((_, spent) => spent), 2)
     == "132582759.13 with an error of 76906826.12"
   named = revenue(200, 7)
   expect named.threshold == 72_993_441_015_357
-  expect shown_total(named.estimate_sum((_, spent) => spent), 2)
+  expect total_text(named.estimate_sum((_, spent) => spent), 2)
     == "115248223.68 with an error of 6427961.57"
 }

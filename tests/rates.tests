@@ -1,18 +1,9 @@
 // Tries the estimates across the whole span of rates, from one key in 2^53 to every key.
 import random
-import ../hashing { PlacedKey }
-import ../samplemap { Count, SampleMap, SeedMismatch, Snapshot, Threshold }
+import ../samplemap { Count, Threshold }
+import ./helpers { is_near, map_at }
 
 const full = 1 << 53
-
-// A map that has kept these keys, each with its number as its value. They all have the lowest hash,
-// so every threshold but 1 covers them.
-fn map_at(threshold: Threshold, start: Int, end: Int) -> SampleMap<PlacedKey, Int> {
-  var entries = Map<PlacedKey, Int>()
-  for number in start..end { entries[PlacedKey { hash: 1, number }] = number }
-  snapshot = Snapshot { capacity: :plain(max(entries.size, 1)), seed: 7, threshold, entries }
-  SampleMap<PlacedKey, Int>.from_stand_in(snapshot) else panic("the threshold covers its keys")
-}
 
 fn rate_at(threshold: Threshold) -> F64 { F64(threshold) * F64.epsilon() / 2.0 }
 
@@ -27,8 +18,6 @@ fn thresholds() -> List<Threshold> {
 
   all
 }
-
-fn is_near(got: F64, expected: F64) -> Bool { (got - expected).abs() <= 1e-12 * expected.abs() }
 
 // The size n for which `seen` = n * rate - `deviations` * sqrt(n * rate * (1 - rate)). That's a
 // quadratic in sqrt(n * rate), which isn't how the package solves it.
