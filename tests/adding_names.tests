@@ -79,6 +79,20 @@ test "an absent key stays absent, and its place evicts the largest hash" {
   expect kept_keys(map) == [0, 6, 7] and map.threshold == hash_of_2
 }
 
+test "a map that was read from a message takes names as its writer would" {
+  var map = json.decode<Amounts>(
+    `{"capacity":3,"seed":7,"threshold":9007199254740992,"entries":[[0,10],[2,30],[7,80]]}`
+  )
+
+  map.add_name(2)
+  expect kept_keys(map) == [0, 2, 7] and map.rate() == 1.0
+  map.add_name(6)
+  expect map.get(7) is :outside and map.threshold == hash_of_7
+  expect map.add_name(9) fails TooManyNames {}
+  expect map.entries == Map.of_pairs([(0, 10), (2, 30)])
+  expect count_text(map.estimate_size(), 5) == "4.24985, from 2.00000 to 20.47293"
+}
+
 test "a key that's removed before it's named, and then set, isn't evicted" {
   var map = just_full()
   map.remove(2)

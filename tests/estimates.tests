@@ -53,6 +53,24 @@ test "amounts have a standard error even if an F64 can't hold their squares" {
   expect total.standard_error is some(error) and is_near(error, 10.0 * unit)
 }
 
+test "a sum may round at a rate of 1, and still has a standard error of 0" {
+  var map = SampleMap<Int, F64>.new(10, 7)
+  for key in 0..10 { map.put(key, 0.10) }
+  expect map.estimate_sum((_, amount) => amount)
+    == Total { value: 0.9999999999999999, standard_error: 0.0 }
+}
+
+test "a sum is infinite if it overflows, and NaN if the ordinary keys overflow the other way" {
+  var map = SampleMap<Int, F64>.with_names(10, 7, [2, 6])
+  for key in [2, 6] { map.put(key, 1e308) }
+  expect map.estimate_sum((_, amount) => amount)
+    == Total { value: F64.infinity(), standard_error: 0.0 }
+
+  for key in [0, 1] { map.put(key, -1e308) }
+  total = map.estimate_sum((_, amount) => amount)
+  expect total.value.is_nan() and total.standard_error == 0.0
+}
+
 type Usd = Decimal(2)
 
 test "a Decimal is added as its value, and large Ints don't overflow" {

@@ -1,5 +1,6 @@
 // Maps that name some keys from the start. helpers.tests gives the order of the keys' hashes.
-import ../samplemap { Count, SampleMap, SeedMismatch, TooManyNames, Total }
+import json
+import ../samplemap { AlreadySampling, Count, SampleMap, SeedMismatch, TooManyNames, Total }
 import ./helpers { Amounts, count_text, hash_of_7, hash_of_8, kept_keys, total_text, two_names }
 
 // Names both of the keys that `two_names` does, but lacks 2. It has evicted only 11.
@@ -78,6 +79,43 @@ test "a merge lowers the threshold until its ordinary keys fit their places" {
   merged = two_names().merge(four_names(), (x, y) => x + y)
   expect has_shared_names(merged, hash_of_7)
   expect merged.entries == Map.of_pairs([(0, 10), (2, 30), (6, 71), (9, 101), (10, 1)])
+}
+
+test "merging a map with itself doubles its amounts, and not its size" {
+  map = two_names()
+  merged = map.merge(map, (x, y) => x + y)
+  expect merged.entries == Map.of_pairs([(0, 20), (2, 60), (6, 140), (7, 160), (9, 200)])
+  expect has_shared_names(merged, hash_of_8) and merged.estimate_size() == map.estimate_size()
+  expect total_text(merged.estimate_sum((_, value) => value), 5)
+    == "891.95279 with an error of 314.10224"
+}
+
+test "an empty map with room inherits a merged map's threshold, but not its names" {
+  var merged = Amounts.new(100, 7).merge(two_names(), (x, y) => x + y)
+  expect merged.threshold == hash_of_8 and merged.names.is_empty()
+  expect merged.entries == Map.of_pairs([(0, 10), (7, 80), (9, 100)]) and merged.get(6) is :outside
+  expect count_text(merged.estimate_size(), 5) == "5.46279, from 3.00000 to 13.90604"
+  expect merged.add_name(0) fails AlreadySampling {}
+}
+
+test "an empty map with room and the same names loses nothing in a merge" {
+  map = two_names()
+  merged = Amounts.with_names(100, 7, [2, 6]).merge(map, (x, y) => x + y)
+  expect merged.entries == Map.of_pairs([(0, 10), (2, 30), (6, 70), (7, 80), (9, 100)])
+  expect merged.estimate_size() == map.estimate_size()
+}
+
+test "a map with the lowest threshold covers only its names, and so does a merge with it" {
+  var map = json.decode<Amounts>(
+    `{"capacity":{"total":3,"names":[2,6]},"seed":7,"threshold":1,"entries":[[6,70]]}`
+  )
+
+  expect map.get(2) is :absent and not map.put(10, 1)
+  size = map.estimate_size()
+  expect size.value == 1.0 and size.low == 1.0 and (size.high / 1e16).to_fixed(5) == "5.10265"
+
+  merged = two_names().merge(map, (x, y) => x + y)
+  expect has_shared_names(merged, 1) and merged.entries == Map.of_pairs([(2, 30), (6, 140)])
 }
 
 test "shared names don't excuse different seeds" {
