@@ -218,29 +218,6 @@ fn SampleMap.paired<K, V, W: Owned, R: Owned>(
   map_of(entries, names, @capacity, @seed, threshold)
 }
 
-// Makes a map of entries whose ordinary keys fit their places, and are all under its threshold.
-fn map_of<K: Key + Copy + Owned + SampleKey, V: Owned>(
-  take entries: Map<K, V>,
-  take names: Set<K>,
-  capacity: Capacity,
-  seed: u64,
-  threshold: Threshold,
-) -> SampleMap<K, V> {
-  claim if fits(old entries, old names, capacity)
-      and all_under(old entries, old names, seed, threshold) {
-    result.is_valid()
-  }
-
-  claim result.capacity == capacity and result.seed == seed and result.threshold == threshold
-  claim result.leftovers() <= 0
-  claim identical(result.entries, old entries) and identical(result.names, old names)
-
-  proof named_keys_fit(entries, names)
-  named_size = count_named(entries, names)
-  queue = queue_of(entries, names, seed)
-  SampleMap { capacity, seed, threshold, names, entries, named_size, queue }
-}
-
 // Whether this map has the first one's seed and capacity, the lower of the two thresholds, and the
 // names that both have.
 pub spec fn SampleMap.is_narrowed_from<K, V, A: Owned, B: Owned>(

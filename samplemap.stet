@@ -11,7 +11,8 @@ pub module
 // write `else panic(…)`, and claim in proved.stet that it's never reached.
 must only panic explicitly
 
-part combining, estimates, sending, proofs/places, proofs/similarity, proofs/union
+part combining, estimates, queue, sending
+part proofs/definitions, proofs/places, proofs/similarity, proofs/union
 
 import ./hashing { Hash, hash_limit, hash_of }
 
@@ -77,20 +78,6 @@ pub type SampleMap<K: Key + Copy + Owned + SampleKey, V: Owned> {
     if (old self).is_valid() { @leftovers() <= max((old self).leftovers(), @entries.size) }
   }
 
-// True of every map: each call that makes one claims it, and each method keeps it. It isn't a claim
-// on the type, and nothing here has a `proved require`, because a user's release would have to
-// prove those again for the user's own types, and would be refused whenever that search failed.
-pub spec fn SampleMap.is_valid(self) -> Bool {
-  @entries.size <= @capacity
-    and @named_size == @entries.count((key, _) => @names.has(key))
-    and fits(@entries, @names, @capacity)
-    and all_under(@entries, @names, @seed, @threshold)
-    and is_queue_for(@queue, @entries, @names, @seed, @threshold)
-    and @leftovers() <= @capacity
-}
-
-type Queued<K> { hash: Hash, key: K }
-
 // Returns an empty map that keeps at most `capacity` keys. Maps have to share a seed to be
 // combined.
 pub fn SampleMap.new(capacity: Capacity, seed: u64) -> SampleMap<K, V> {
@@ -118,6 +105,29 @@ pub fn SampleMap.with_names(capacity: Capacity, seed: u64, names: [K]) -> Sample
   distinct_names = Set.of(names)
   if distinct_names.size >= capacity { fail TooManyNames {} }
   map_of(Map(), distinct_names, capacity, seed, hash_limit)
+}
+
+// Makes a map of entries whose ordinary keys fit their places, and are all under its threshold.
+fn map_of<K: Key + Copy + Owned + SampleKey, V: Owned>(
+  take entries: Map<K, V>,
+  take names: Set<K>,
+  capacity: Capacity,
+  seed: u64,
+  threshold: Threshold,
+) -> SampleMap<K, V> {
+  claim if fits(old entries, old names, capacity)
+      and all_under(old entries, old names, seed, threshold) {
+    result.is_valid()
+  }
+
+  claim result.capacity == capacity and result.seed == seed and result.threshold == threshold
+  claim result.leftovers() <= 0
+  claim identical(result.entries, old entries) and identical(result.names, old names)
+
+  proof named_keys_fit(entries, names)
+  named_size = count_named(entries, names)
+  queue = queue_of(entries, names, seed)
+  SampleMap { capacity, seed, threshold, names, entries, named_size, queue }
 }
 
 // Names one more key. A kept key takes its own place along. An absent one stays absent, and
@@ -311,110 +321,6 @@ fn SampleMap.admit(edit self, key: K, hash: Hash, take value: V) -> Bool {
   hash < @threshold
 }
 
-// Rebuilds the queue once its leftovers outnumber the entries, which keeps it within twice the
-// capacity. A rebuild visits the named entries too, so doing it any sooner would be slow.
-fn tidy<K: Key + Copy + Owned + SampleKey, V>(
-  edit queue: Heap<Queued<K>>,
-  entries: Map<K, V>,
-  names: Set<K>,
-  named_size: Size,
-  seed: u64,
-) {
-  leftovers = queue.size - (entries.size - named_size)
-  if leftovers > entries.size { queue = queue_of(entries, names, seed) }
-}
-
-fn queue_of<K: Key + Copy + SampleKey, V>(
-  entries: Map<K, V>,
-  names: Set<K>,
-  seed: u64,
-) -> Heap<Queued<K>> {
-  claim result.size == count_ordinary(entries, names)
-  claim every threshold: Threshold {
-    if all_under(entries, names, seed, threshold) {
-      is_queue_for(result, entries, names, seed, threshold)
-    }
-  }
-
-  var items = entries.map((key, _) => Queued { hash: hash_of(key, seed), key })
-  if not names.is_empty() { items.retain(item => not names.has(item.key)) }
-  Heap.of(items, leaves_before)
-}
-
-// Evicts ordinary keys until the rest fit their places, and lowers the threshold so that they can
-// never come back.
-fn evict<K: Key + Owned + SampleKey, V>(
-  edit entries: Map<K, V>,
-  edit queue: Heap<Queued<K>>,
-  edit threshold: Threshold,
-  places: Int,
-  names: Set<K>,
-  named_size: Size,
-  seed: ProofOnly<u64>,
-) {
-  spec was_valid = all_under(old entries, names, seed, old threshold)
-    and is_queue_for(old queue, old entries, names, seed, old threshold)
-    and (old entries).count((key, _) => names.has(key)) == named_size
-    and places >= 1
-  claim if was_valid {
-    entries.size - named_size <= places and threshold <= old threshold
-  }
-
-  claim if was_valid { entries.count((key, _) => names.has(key)) == named_size }
-  claim if was_valid { is_queue_for(queue, entries, names, seed, threshold) }
-  claim queue.size - entries.size <= old queue.size - old entries.size
-  claim if was_valid {
-    every key: K {
-      identical(
-        entries.get(key),
-        if names.has(key) or hash_of(key, seed) < threshold {
-          (old entries).get(key)
-        } else {
-          none
-        },
-      )
-    }
-  }
-
-  // The keys wouldn't have fitted under any higher threshold.
-  claim if was_valid and threshold != old threshold {
-    count_up_to(old entries, names, seed, threshold) > places
-  }
-
-  // Keys with the same hash have to leave together, since no threshold can separate them.
-  while queue.peek() is some(top)
-      and (entries.size - named_size > places or top.hash >= threshold) {
-    invariant if was_valid { is_queue_for(queue, entries, names, seed, threshold + 1) }
-    invariant if was_valid { entries.count((key, _) => names.has(key)) == named_size }
-    invariant if was_valid {
-      every key: K {
-        if entries.has(key) or names.has(key) or hash_of(key, seed) < threshold {
-          identical(entries.get(key), (old entries).get(key))
-        }
-      }
-    }
-
-    // Keys only leave, so if too many remain up to some hash, there were too many at the start.
-    invariant every limit: Hash {
-      count_up_to(entries, names, seed, limit) <= count_up_to(old entries, names, seed, limit)
-    }
-
-    proof if was_valid { heap_root_is_minimum(queue.items(), leaves_before) }
-    prove if was_valid { all_under(entries, names, seed, top.hash + 1) }
-    prove if was_valid {
-      count_up_to(entries, names, seed, top.hash) == count_ordinary(entries, names)
-    }
-
-    if not is_named(top.key, names) and entries.swap_remove(top.key) is not none {
-      threshold = top.hash
-    }
-
-    _ = queue.pop(leaves_before)
-  }
-}
-
-fn leaves_before<K>(a: Queued<K>, b: Queued<K>) -> Bool { a.hash > b.hash }
-
 fn is_covered<K: Key>(key: K, hash: Hash, names: Set<K>, threshold: Threshold) -> Bool {
   hash < threshold or is_named(key, names)
 }
@@ -426,72 +332,4 @@ fn count_named<K: Key, V>(entries: Map<K, V>, names: Set<K>) -> Size {
   claim result == entries.count((key, _) => names.has(key))
 
   if names.is_empty() { 0 } else { entries.count((key, _) => names.has(key)) }
-}
-
-// The claims are written in terms of these definitions, which are never compiled.
-
-spec fn count_ordinary<K: Key, V>(entries: Map<K, V>, names: Set<K>) -> Int {
-  entries.count((key, _) => not names.has(key))
-}
-
-// Whether the names leave a place, and the ordinary keys fit the places that are left.
-spec fn fits<K: Key, V>(entries: Map<K, V>, names: Set<K>, capacity: Int) -> Bool {
-  names.size < capacity and count_ordinary(entries, names) <= capacity - names.size
-}
-
-// Whether each ordinary key's hash is under the threshold.
-spec fn all_under<K: Key + SampleKey, V>(
-  entries: Map<K, V>,
-  names: Set<K>,
-  seed: u64,
-  threshold: Int,
-) -> Bool {
-  every key, _ in entries { names.has(key) or hash_of(key, seed) < threshold }
-}
-
-spec fn is_queue_for<K: Key + SampleKey, V>(
-  queue: Heap<Queued<K>>,
-  entries: Map<K, V>,
-  names: Set<K>,
-  seed: u64,
-  threshold: Int,
-) -> Bool {
-  is_heap(queue.items(), leaves_before)
-    and (every item in queue.items() {
-      item.hash == hash_of(item.key, seed) and item.hash < threshold
-    })
-    and every key, _ in entries {
-      names.has(key) or any item in queue.items() { item.key == key }
-    }
-}
-
-// How many ordinary keys have a hash up to the limit.
-spec fn count_up_to<K: Key + SampleKey, V>(
-  entries: Map<K, V>,
-  names: Set<K>,
-  seed: u64,
-  limit: Int,
-) -> Int {
-  entries.count((key, _) => not names.has(key) and hash_of(key, seed) <= limit)
-}
-
-// How many of the queue's items are left over from keys that were removed or named.
-spec fn SampleMap.leftovers(self) -> Int { @queue.size - (@entries.size - @named_size) }
-
-// Whether each other key that's still covered has the value that it had before, or is still absent.
-pub spec fn SampleMap.keeps_others_of(self, before: SampleMap<K, V>, key: K) -> Bool {
-  every other: K {
-    if other != key and @covers(other) { identical(@entries.get(other), before.entries.get(other)) }
-  }
-}
-
-// The threshold only moves when a new ordinary key finds the ordinary places full, and then only to
-// the largest hash.
-pub spec fn SampleMap.only_made_room(self, before: SampleMap<K, V>, key: K) -> Bool {
-  @threshold == before.threshold
-    or (count_ordinary(before.entries, @names) == @capacity - @names.size
-      and not before.entries.has(key)
-      and not @names.has(key)
-      and hash_of(key, @seed) <= @threshold
-      and all_under(before.entries, @names, @seed, @threshold + 1))
 }
