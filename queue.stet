@@ -1,21 +1,13 @@
 // Looks after a map's queue, which says which ordinary key is the next to be evicted.
+//
+// A heap can only give up its top item quickly. So a key that's removed or named stays in the
+// queue, as a *leftover*, until it reaches the top or the queue is rebuilt.
 
 part of samplemap
 
 type Queued<K> { hash: Hash, key: K }
 
-// Rebuilds the queue once its leftovers outnumber the entries, which keeps it within twice the
-// capacity. A rebuild visits the named entries too, so doing it any sooner would be slow.
-fn tidy<K: Key + Copy + Owned + SampleKey, V>(
-  edit queue: Heap<Queued<K>>,
-  entries: Map<K, V>,
-  names: Set<K>,
-  named_size: Size,
-  seed: u64,
-) {
-  leftovers = queue.size - (entries.size - named_size)
-  if leftovers > entries.size { queue = queue_of(entries, names, seed) }
-}
+fn leaves_before<K>(a: Queued<K>, b: Queued<K>) -> Bool { a.hash > b.hash }
 
 fn queue_of<K: Key + Copy + SampleKey, V>(
   entries: Map<K, V>,
@@ -34,34 +26,34 @@ fn queue_of<K: Key + Copy + SampleKey, V>(
   Heap.of(items, leaves_before)
 }
 
+// Drops the leftovers, by rebuilding the queue, once they outnumber the entries. That keeps it
+// within twice the capacity. A rebuild visits the named entries too, so doing it any sooner would
+// be slow.
+fn SampleMap.limit_leftovers(edit self) {
+  leftovers = @queue.size - (@entries.size - @named_size)
+  if leftovers > @entries.size { @queue = queue_of(@entries, @names, @seed) }
+}
+
+// A name's place is reserved even while its key is absent.
+fn SampleMap.ordinary_places(self) -> Int { @capacity - @names.size }
+
 // Evicts ordinary keys until the rest fit their places, and lowers the threshold so that they can
 // never come back.
-fn evict<K: Key + Owned + SampleKey, V>(
-  edit entries: Map<K, V>,
-  edit queue: Heap<Queued<K>>,
-  edit threshold: Threshold,
-  places: Int,
-  names: Set<K>,
-  named_size: Size,
-  seed: ProofOnly<u64>,
-) {
-  spec was_valid = all_under(old entries, names, seed, old threshold)
-    and is_queue_for(old queue, old entries, names, seed, old threshold)
-    and (old entries).count((key, _) => names.has(key)) == named_size
-    and places >= 1
-  claim if was_valid {
-    entries.size - named_size <= places and threshold <= old threshold
+fn SampleMap.evict_to_fit(edit self) {
+  spec was_sound = (old self).is_sound()
+  claim if was_sound {
+    @entries.size - @named_size <= @ordinary_places() and @threshold <= old @threshold
   }
 
-  claim if was_valid { entries.count((key, _) => names.has(key)) == named_size }
-  claim if was_valid { is_queue_for(queue, entries, names, seed, threshold) }
-  claim queue.size - entries.size <= old queue.size - old entries.size
-  claim if was_valid {
+  claim if was_sound { @entries.count((key, _) => @names.has(key)) == @named_size }
+  claim if was_sound { is_queue_for(@queue, @entries, @names, @seed, @threshold) }
+  claim @queue.size - @entries.size <= old @queue.size - old @entries.size
+  claim if was_sound {
     every key: K {
       identical(
-        entries.get(key),
-        if names.has(key) or hash_of(key, seed) < threshold {
-          (old entries).get(key)
+        @entries.get(key),
+        if @names.has(key) or hash_of(key, @seed) < @threshold {
+          (old @entries).get(key)
         } else {
           none
         },
@@ -70,40 +62,41 @@ fn evict<K: Key + Owned + SampleKey, V>(
   }
 
   // The keys wouldn't have fitted under any higher threshold.
-  claim if was_valid and threshold != old threshold {
-    count_up_to(old entries, names, seed, threshold) > places
+  claim if was_sound and @threshold != old @threshold {
+    count_up_to(old @entries, @names, @seed, @threshold) > @ordinary_places()
   }
 
   // Keys with the same hash have to leave together, since no threshold can separate them.
-  while queue.peek() is some(top)
-      and (entries.size - named_size > places or top.hash >= threshold) {
-    invariant if was_valid { is_queue_for(queue, entries, names, seed, threshold + 1) }
-    invariant if was_valid { entries.count((key, _) => names.has(key)) == named_size }
-    invariant if was_valid {
+  while @queue.peek() is some(top)
+      and (@entries.size - @named_size > @ordinary_places() or top.hash >= @threshold) {
+    invariant if was_sound {
+      is_queue_for(@queue, @entries, @names, @seed, @threshold + 1)
+    }
+
+    invariant if was_sound { @entries.count((key, _) => @names.has(key)) == @named_size }
+    invariant if was_sound {
       every key: K {
-        if entries.has(key) or names.has(key) or hash_of(key, seed) < threshold {
-          identical(entries.get(key), (old entries).get(key))
+        if @entries.has(key) or @names.has(key) or hash_of(key, @seed) < @threshold {
+          identical(@entries.get(key), (old @entries).get(key))
         }
       }
     }
 
     // Keys only leave, so if too many remain up to some hash, there were too many at the start.
     invariant every limit: Hash {
-      count_up_to(entries, names, seed, limit) <= count_up_to(old entries, names, seed, limit)
+      count_up_to(@entries, @names, @seed, limit) <= count_up_to(old @entries, @names, @seed, limit)
     }
 
-    proof if was_valid { heap_root_is_minimum(queue.items(), leaves_before) }
-    prove if was_valid { all_under(entries, names, seed, top.hash + 1) }
-    prove if was_valid {
-      count_up_to(entries, names, seed, top.hash) == count_ordinary(entries, names)
+    proof if was_sound { heap_root_is_minimum(@queue.items(), leaves_before) }
+    prove if was_sound { all_under(@entries, @names, @seed, top.hash + 1) }
+    prove if was_sound {
+      count_up_to(@entries, @names, @seed, top.hash) == count_ordinary(@entries, @names)
     }
 
-    if not is_named(top.key, names) and entries.swap_remove(top.key) is not none {
-      threshold = top.hash
+    if not is_named(top.key, @names) and @entries.swap_remove(top.key) is not none {
+      @threshold = top.hash
     }
 
-    _ = queue.pop(leaves_before)
+    _ = @queue.pop(leaves_before)
   }
 }
-
-fn leaves_before<K>(a: Queued<K>, b: Queued<K>) -> Bool { a.hash > b.hash }

@@ -3,7 +3,11 @@
 //
 // A map stands for a *population*, which is what an ordinary Map would hold after the same calls.
 // It *covers* the keys that it *names*, and the *ordinary* keys whose hashes are under its
-// threshold. For those it's exactly that Map.
+// threshold. For those it's exactly that Map. Its capacity is a number of *places*. Each name
+// reserves one, and the rest are the *ordinary places*.
+//
+// This file has the type, and the calls that make, read and change one map. A user's project keeps
+// a copy of some of this code, which limits how it can be edited: see the top of sending.stet.
 
 pub module
 
@@ -56,8 +60,7 @@ pub type SampleMap<K: Key + Copy + Owned + SampleKey, V: Owned> {
   // How many of the entries are named.
   named_size: Size,
 
-  // Has every kept ordinary key, with the largest hash on top. A key that's removed or named stays
-  // here, as a *leftover*, until it reaches the top or the queue is rebuilt.
+  // Has every kept ordinary key, with the largest hash on top, and some leftovers (queue.stet).
   queue: Heap<Queued<K>>,
 }
   claim every pub method {
@@ -107,7 +110,8 @@ pub fn SampleMap.with_names(capacity: Capacity, seed: u64, names: [K]) -> Sample
   map_of(Map(), distinct_names, capacity, seed, hash_limit)
 }
 
-// Makes a map of entries whose ordinary keys fit their places, and are all under its threshold.
+// Every map is made here, from entries whose ordinary keys fit their places and are all under the
+// threshold.
 fn map_of<K: Key + Copy + Owned + SampleKey, V: Owned>(
   take entries: Map<K, V>,
   take names: Set<K>,
@@ -176,18 +180,9 @@ pub fn SampleMap.add_name(edit self, key: K) fails TooManyNames | AlreadySamplin
   @names.add(key)
   if @entries.has(key) {
     @named_size += 1
-    tidy(edit @queue, @entries, @names, @named_size, @seed)
+    @limit_leftovers()
   } else {
-    places = @capacity - @names.size
-    evict(
-      edit @entries,
-      edit @queue,
-      edit @threshold,
-      places,
-      @names,
-      @named_size,
-      proof_only(@seed),
-    )
+    @evict_to_fit()
   }
 }
 
@@ -269,7 +264,7 @@ pub fn SampleMap.remove(edit self, key: K) -> ignorable Lookup<V> {
     @named_size = Size.of(@named_size - 1) else panic("each named entry is counted")
   }
 
-  tidy(edit @queue, @entries, @names, @named_size, @seed)
+  @limit_leftovers()
   :kept(value)
 }
 
@@ -281,7 +276,7 @@ pub fn SampleMap.retain(edit self, keep: fn(K, V) -> Bool) {
 
   @entries.retain(keep)
   @named_size = count_named(@entries, @names)
-  tidy(edit @queue, @entries, @names, @named_size, @seed)
+  @limit_leftovers()
 }
 
 // Adds a covered key that's absent. Returns false if that key is the one evicted to make room.
@@ -305,11 +300,9 @@ fn SampleMap.admit(edit self, key: K, hash: Hash, take value: V) -> Bool {
     return true
   }
 
-  // The place of a named key that's absent stays reserved.
   spec full = @entries
-  places = @capacity - @names.size
   @queue.push(Queued { hash, key }, leaves_before)
-  evict(edit @entries, edit @queue, edit @threshold, places, @names, @named_size, proof_only(@seed))
+  @evict_to_fit()
   prove if can_admit and @threshold != old @threshold {
     count_up_to(full, @names, @seed, @threshold) == count_ordinary(full, @names)
   }

@@ -14,6 +14,14 @@ pub spec fn SampleMap.is_valid(self) -> Bool {
     and @leftovers() <= @capacity
 }
 
+// What's still true just before an eviction, when a map may have too many keys to be valid.
+spec fn SampleMap.is_sound(self) -> Bool {
+  @names.size < @capacity
+    and @named_size == @entries.count((key, _) => @names.has(key))
+    and all_under(@entries, @names, @seed, @threshold)
+    and is_queue_for(@queue, @entries, @names, @seed, @threshold)
+}
+
 spec fn count_ordinary<K: Key, V>(entries: Map<K, V>, names: Set<K>) -> Int {
   entries.count((key, _) => not names.has(key))
 }
