@@ -20,6 +20,12 @@ pub data Overlap { only_first: Count, both: Count, only_second: Count, similarit
 // 95% of a normal distribution is within this many standard deviations of its mean.
 const deviations = 1.96
 
+// Round bounds for the claims, which show that working out a similarity can't overflow. The lowest
+// rate is 2^-53, or 1.1e-16. A Size is at most 2^56, so no count is much over 2^56 / 1e-16, or
+// 7e32.
+const below_any_rate = 1e-16
+const above_any_count = 1e40
+
 // The share of ordinary keys that the map covers. It's 1 until the first eviction, and never 0.
 pub fn SampleMap.rate(self) -> F64 {
   claim 0.0 < result <= 1.0
@@ -30,14 +36,15 @@ pub fn SampleMap.rate(self) -> F64 {
 
 // Estimates how many keys the population has.
 pub fn SampleMap.estimate_size(self) -> Count {
-  spec named = @entries.count((key, _) => @names.has(key))
-  spec ordinary = count_ordinary(@entries, @names)
-  claim if @is_valid() {
-    identical(result, Tally { named, ordinary }.estimate(@rate()))
+  spec kept = Tally {
+    named: @entries.count((key, _) => @names.has(key)),
+    ordinary: count_ordinary(@entries, @names),
   }
 
-  unnamed = Size.of(@entries.size - @named_size) else panic("only entries are counted as named")
-  Tally { named: @named_size, ordinary: unnamed }.estimate(@rate())
+  claim if @is_valid() { identical(result, kept.estimate(@rate())) }
+
+  ordinary = Size.of(@entries.size - @named_size) else panic("only entries are counted as named")
+  Tally { named: @named_size, ordinary }.estimate(@rate())
 }
 
 // Estimates how many of the population's keys pass a test.
@@ -62,38 +69,46 @@ pub fn SampleMap.estimate_sum<K, V, N: Number>(self, amount_of: fn(K, V) -> N) -
     identical(result.value, of_named + of_ordinary / @rate())
   }
 
-  var named_sum = 0.0, sum = 0.0, sum_of_squares = 0.0, root_of_extremes = 0.0
+  var named_sum = 0.0, ordinary_sum = 0.0, squares = SumOfSquares {}
   for key, value in @entries {
     invariant identical(named_sum, @kept_sum(@entries.size - _rest.size(), true, amount_of))
-    invariant identical(sum, @kept_sum(@entries.size - _rest.size(), false, amount_of))
+    invariant identical(ordinary_sum, @kept_sum(@entries.size - _rest.size(), false, amount_of))
 
     amount = F64(amount_of(key, value))
     if is_named(key, @names) {
       named_sum += amount
-      continue
-    }
-
-    sum += amount
-
-    // Squares can overflow or round to 0. hypot avoids that, but is too slow for every amount.
-    with_square = sum_of_squares + amount * amount
-    if 1e-280 < with_square < 1e280 {
-      sum_of_squares = with_square
-    } else if amount != 0.0 {
-      root_of_extremes = root_of_extremes.hypot(amount)
+    } else {
+      ordinary_sum += amount
+      squares.add(amount)
     }
   }
-
-  if @threshold == hash_limit { return Total { value: named_sum + sum, standard_error: 0.0 } }
 
   rate = @rate()
-  root_of_squares = sum_of_squares.sqrt().hypot(root_of_extremes)
-  error = root_of_squares * (1.0 - rate).sqrt() / rate
+  if rate == 1.0 {
+    return Total { value: named_sum + ordinary_sum, standard_error: 0.0 }
+  }
+
+  root = squares.root()
   Total {
-    value: named_sum + sum / rate,
-    standard_error: if root_of_squares == 0.0 { none } else { error },
+    value: named_sum + ordinary_sum / rate,
+    standard_error: if root == 0.0 { none } else { root * (1.0 - rate).sqrt() / rate },
   }
 }
+
+// Adds up squares, which can overflow an F64 or round to 0. hypot avoids both, but is too slow for
+// every amount, so it only gets those that would leave the plain sum near either end of its range.
+type SumOfSquares { plain: F64 = 0.0, root_of_extremes: F64 = 0.0 }
+
+fn SumOfSquares.add(edit self, amount: F64) {
+  with_square = @plain + amount * amount
+  if 1e-280 < with_square < 1e280 {
+    @plain = with_square
+  } else if amount != 0.0 {
+    @root_of_extremes = @root_of_extremes.hypot(amount)
+  }
+}
+
+fn SumOfSquares.root(self) -> F64 { @plain.sqrt().hypot(@root_of_extremes) }
 
 // The amounts of the named keys, or of the ordinary ones, among the first `size` entries.
 spec fn SampleMap.kept_sum<K, V, N: Number>(
@@ -238,7 +253,7 @@ spec fn SampleMap.tally_with<K, V, W: Owned>(
 }
 
 fn similarity_of(only_first: Tally, both: Tally, only_second: Tally, rate: F64) -> F64? {
-  claim if 1e-16 <= rate <= 1.0 and result is some(similarity) { 0.0 <= similarity <= 1.0 }
+  claim if below_any_rate <= rate <= 1.0 and result is some(similarity) { 0.0 <= similarity <= 1.0 }
 
   // With only ordinary keys the rate cancels out, and dividing by it would just add rounding.
   if only_first.named + both.named + only_second.named == 0 {
@@ -249,7 +264,7 @@ fn similarity_of(only_first: Tally, both: Tally, only_second: Tally, rate: F64) 
   ours = only_first.estimate(rate).value
   shared = both.estimate(rate).value
   theirs = only_second.estimate(rate).value
-  proof if 1e-16 <= rate <= 1.0 { share_is_a_fraction(ours, shared, theirs) }
+  proof if below_any_rate <= rate <= 1.0 { share_is_a_fraction(ours, shared, theirs) }
   shared / (ours + shared + theirs)
 }
 
@@ -273,11 +288,14 @@ fn Tally.estimate(self, rate: F64) -> Count {
       and identical(result.high, F64(@named) + scaled.high)
   }
 
-  claim if 1e-16 <= rate <= 1.0 {
-    0.0 <= result.value <= 1e40 and (@named == 0 or result.value >= 1.0)
+  claim if below_any_rate <= rate <= 1.0 {
+    0.0 <= result.value <= above_any_count and (@named == 0 or result.value >= 1.0)
   }
 
-  if rate == 1.0 { return scaled_count(@named + @ordinary, rate) }
+  if rate == 1.0 {
+    exact = F64(@named + @ordinary)
+    return Count { value: exact, low: exact, high: exact }
+  }
 
   named = F64(@named)
   ordinary = scaled_count(@ordinary, rate)
@@ -291,18 +309,15 @@ fn rate_under(threshold: Threshold) -> F64 {
   F64(threshold) / F64(hash_limit)
 }
 
+// Estimates the ordinary keys from those that were kept, at a rate under 1.
+//
 // The range allows for a whole kept key more at each end. Keys are kept whole, and turnover or
 // merges can leave the threshold at the very hash of one that left. With the usual half a key (a
 // continuity correction), it would then miss too often when only a few were kept.
 fn scaled_count(kept: Int, rate: F64) -> Count {
-  claim if rate == 1.0 {
-    result.value == F64(kept) and result.low == F64(kept) and result.high == F64(kept)
-  } else {
-    identical(result.value, F64(kept) / rate)
-  }
+  claim identical(result.value, F64(kept) / rate)
 
   seen = F64(kept)
-  if rate == 1.0 { return Count { value: seen, low: seen, high: seen } }
 
   // The population has at least the keys that were kept.
   Count {
