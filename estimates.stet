@@ -1,6 +1,10 @@
 // Estimates for the whole population. A named key stands for itself alone, and each kept ordinary
 // key for 1 / rate keys (the Horvitz-Thompson estimator). That's unbiased although the threshold
 // adapts, even with removals, because the threshold is never the hash of a kept ordinary key.
+//
+// `stet prove` lists the four invariants in this file as "Not proved, since this program doesn't
+// build their code". That note is about demo/ and bench/, which it checks as programs of their own,
+// and which don't make every call. All four are proved, as `stet prove proved.stet` shows.
 
 part of samplemap
 
@@ -53,7 +57,7 @@ pub fn SampleMap.estimate_count(self, matches: fn(K, V) -> Bool) -> Count {
   spec ordinary = @entries.count((key, value) => not @names.has(key) and matches(key, value))
   claim identical(result, Tally { named, ordinary }.estimate(@rate()))
 
-  tally(@entries, @names, matches).estimate(@rate())
+  @tally(matches).estimate(@rate())
 }
 
 // Estimates the sum of an amount over the population. If a few keys hold most of the sum, name
@@ -163,9 +167,8 @@ pub fn SampleMap.compare<K, V, W: Owned>(self, other: SampleMap<K, W>) -> Overla
 
   threshold = @shared_threshold(other)
   names = @names.intersection(other.names)
-  only_first = @tally_missing_from(other, names, threshold)
-  only_second = other.tally_missing_from(self, names, threshold)
-  both = @tally_shared_with(other, names, threshold)
+  (both, only_first) = @tally_against(other, names, threshold)
+  (_, only_second) = other.tally_against(self, names, threshold)
   rate = rate_under(threshold)
   Overlap {
     only_first: only_first.estimate(rate),
@@ -175,51 +178,37 @@ pub fn SampleMap.compare<K, V, W: Owned>(self, other: SampleMap<K, W>) -> Overla
   }
 }
 
-fn SampleMap.tally_missing_from<K, V, W: Owned>(
+// Counts this map's keys that a join with these names and this threshold covers. The first tally
+// has those that the other map keeps too, and the second has those that it lacks.
+fn SampleMap.tally_against<K, V, W: Owned>(
   self,
   other: SampleMap<K, W>,
   names: Set<K>,
   threshold: Threshold,
-) -> Tally {
-  spec are_lined_up = @lines_up_with(other, names, threshold)
-  claim if are_lined_up {
-    result == @tally_with(other, key => other.get(key) is :absent)
-  } by {
-    cases names.is_empty()
+) -> (Tally, Tally) {
+  claim if @lines_up_with(other, names, threshold) {
+    result.0 == @tally_with(other, key => other.get(key) is :kept(_))
+      and result.1 == @tally_with(other, key => other.get(key) is :absent)
   }
 
-  tally(@entries, names, (key, _) => {
-    is_covered(key, hash_of(key, @seed), names, threshold) and not other.entries.has(key)
-  })
-}
-
-fn SampleMap.tally_shared_with<K, V, W: Owned>(
-  self,
-  other: SampleMap<K, W>,
-  names: Set<K>,
-  threshold: Threshold,
-) -> Tally {
-  spec are_lined_up = @lines_up_with(other, names, threshold)
-  claim if are_lined_up {
-    result == @tally_with(other, key => other.get(key) is :kept(_))
-  }
-
-  // Without names, a key that both maps keep is under both thresholds, and needn't be hashed.
-  has_no_names = @names.is_empty() and other.names.is_empty()
-  prove if are_lined_up {
-    every key, _ in @entries { (other.get(key) is :kept(_)) == other.entries.has(key) }
-  }
-
-  prove if are_lined_up and has_no_names {
-    every key, _ in @entries {
-      if other.entries.has(key) { hash_of(key, @seed) < threshold }
+  var shared = Tally {}, missing = Tally {}
+  for key, _ in @entries {
+    invariant if @lines_up_with(other, names, threshold) {
+      shared
+        == @tally_of_first(@entries.size - _rest.size(), other, id => other.get(id) is :kept(_))
     }
+
+    invariant if @lines_up_with(other, names, threshold) {
+      missing
+        == @tally_of_first(@entries.size - _rest.size(), other, id => other.get(id) is :absent)
+    }
+
+    if not is_covered(key, hash_of(key, @seed), names, threshold) { continue }
+    edit counted = if other.entries.has(key) { shared } else { missing }
+    if is_named(key, names) { counted.named += 1 } else { counted.ordinary += 1 }
   }
 
-  tally(@entries, names, (key, _) => {
-    other.entries.has(key)
-      and (has_no_names or is_covered(key, hash_of(key, @seed), names, threshold))
-  })
+  (shared, missing)
 }
 
 // Whether both maps are valid and share a seed, and these are their join's names and threshold.
@@ -242,12 +231,25 @@ spec fn SampleMap.tally_with<K, V, W: Owned>(
   other: SampleMap<K, W>,
   passes: fn(K) -> Bool,
 ) -> Tally {
+  @tally_of_first(@entries.size, other, passes)
+}
+
+// The same, among the first `size` entries.
+spec fn SampleMap.tally_of_first<K, V, W: Owned>(
+  self,
+  size: Int,
+  other: SampleMap<K, W>,
+  passes: fn(K) -> Bool,
+) -> Tally {
+  first = @entries.entry_list().first_items(size)
   Tally {
-    named: @entries.count((key, _) => @names.has(key) and other.names.has(key) and passes(key)),
-    ordinary: @entries.count((key, _) => {
-      not (@names.has(key) and other.names.has(key))
-        and hash_of(key, @seed) < min(@threshold, other.threshold)
-        and passes(key)
+    named: first.count(entry => {
+      @names.has(entry.key) and other.names.has(entry.key) and passes(entry.key)
+    }),
+    ordinary: first.count(entry => {
+      not (@names.has(entry.key) and other.names.has(entry.key))
+        and hash_of(entry.key, @seed) < min(@threshold, other.threshold)
+        and passes(entry.key)
     }),
   }
 }
@@ -269,12 +271,12 @@ fn similarity_of(only_first: Tally, both: Tally, only_second: Tally, rate: F64) 
 }
 
 // How many kept keys of each kind have been counted.
-data Tally { named: Size, ordinary: Size }
+data Tally { named: Size = 0, ordinary: Size = 0 }
 
-fn tally<K: Key, V>(entries: Map<K, V>, names: Set<K>, passes: fn(K, V) -> Bool) -> Tally {
-  ordinary = entries.count((key, value) => not is_named(key, names) and passes(key, value))
-  if names.is_empty() { return Tally { named: 0, ordinary } }
-  Tally { named: entries.count((key, value) => names.has(key) and passes(key, value)), ordinary }
+fn SampleMap.tally(self, passes: fn(K, V) -> Bool) -> Tally {
+  ordinary = @entries.count((key, value) => not is_named(key, @names) and passes(key, value))
+  if @names.is_empty() { return Tally { ordinary } }
+  Tally { named: @entries.count((key, value) => @names.has(key) and passes(key, value)), ordinary }
 }
 
 fn Tally.estimate(self, rate: F64) -> Count {
