@@ -1,6 +1,6 @@
 // Gives each key its hash. Services compare maps that were made by different builds, so these
 // hashes can never change. README.md defines them, proofs/hash_definition.stet holds the code to
-// that, and hashing.tests pins them.
+// that, and hashing.tests pins them. Users keep a copy of this code: see the top of sending.stet.
 
 part proofs/hash_definition
 

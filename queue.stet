@@ -2,6 +2,8 @@
 //
 // A heap can only give up its top item quickly. So a key that's removed or named stays in the
 // queue, as a *leftover*, until it reaches the top or the queue is rebuilt.
+//
+// Users keep a copy of `Queued`, `leaves_before` and `queue_of`: see the top of sending.stet.
 
 part of samplemap
 

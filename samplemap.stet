@@ -15,7 +15,7 @@ pub module
 // write `else panic(…)`, and claim in proved.stet that it's never reached.
 must only panic explicitly
 
-part combining, estimates, queue, sending
+part capacity_formats, combining, estimates, queue, sending
 part proofs/definitions, proofs/places, proofs/similarity, proofs/union
 
 import ./hashing { Hash, hash_limit, hash_of }

@@ -1,4 +1,4 @@
-// The terms in which a map's claims are written. None of these is ever compiled.
+// The terms for claims about one map. None of these is ever compiled.
 
 part of samplemap
 
