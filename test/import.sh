@@ -25,10 +25,20 @@ expect_released() {
   expect_text "$printed" "$2"
 }
 
-expect_released 'samplemap' 'not in the sample
-about 23872 customers spent about $477437'
-expect_released 'Keys that you name' 'about $115248224'
+# The same, for a program whose output README.md shows.
+expect_released_as_shown() {
+  shown=$(readme_block "$1" text)
+  expect_released "$1" "$shown"
+}
+
+expect_released_as_shown 'Getting started'
+expect_released_as_shown 'Keys that you name'
 expect_released 'Naming a key later' ''
+
+expect_released 'Keys and seeds' 'true' 'fn main() {
+  var spent = samplemap.SampleMap<Account, Int>.new(10, 7)
+  Console.print("{spent.put(Account { region: "eu", number: 42 }, 20)}")
+}'
 
 # Collecting maps in pairs gives what merging them in turn does.
 expect_released 'Collecting many maps' 'true true' 'fn main() {
